@@ -19,6 +19,8 @@ pub data Pen {
   // How far a curve leaves its path before a corner, across and up.
   corner: (Int, Int) = (0, 0),
   serifs: Serifs = :sans,
+  // At this height the nib is one pixel tall, for a bar that's squeezed between two others.
+  hairline_at: Int? = none,
 }
 
 pub fn Pen.draw(self, strokes: [Stroke]) -> List<Point> {
@@ -56,7 +58,7 @@ fn Pen.rounded(self, points: [Point]) -> List<Point> {
   for i in 1..points.size - 1 {
     before = points[i - 1]
     after = points[i + 1]
-    limit = min(room_to_turn(points[i], before), room_to_turn(points[i], after)) + 1
+    limit = min(@room_to_turn(points[i], before), @room_to_turn(points[i], after)) + 1
     path.push(@cut(points[i], before, limit))
     path.push(@cut(points[i], after, limit))
   }
@@ -66,17 +68,18 @@ fn Pen.rounded(self, points: [Point]) -> List<Point> {
 
 // Returns where the curve meets the side that runs from a corner to its neighbor.
 fn Pen.cut(self, corner: Point, neighbor: Point, limit: Int) -> Point {
-  room = min(room_to_turn(corner, neighbor), limit)
+  room = min(@room_to_turn(corner, neighbor), limit)
   x = corner.0 + (neighbor.0 - corner.0).sign() * min(@corner.0, room)
   y = corner.1 + (neighbor.1 - corner.1).sign() * min(@corner.1, room)
   (x, y)
 }
 
-// A corner takes less than half of a side, so that a bowl doesn't come to a point. The shortest
-// sides are the exception, or they could never be round.
-fn room_to_turn(from: Point, to: Point) -> Int {
+// A corner leaves some of each side straight, so that the inside of a bowl doesn't come to a point.
+// The shortest sides are the exception, or they could never be round.
+fn Pen.room_to_turn(self, from: Point, to: Point) -> Int {
   length = steps_between(from, to)
-  if length == 2 { 1 } else { (length - 1) / 2 }
+  nib = if from.1 == to.1 { @nib_width } else { @nib_height }
+  if length < 2 { 0 } else { max((length - nib) / 2, 1) }
 }
 
 fn steps_between(from: Point, to: Point) -> Int {
@@ -88,8 +91,9 @@ fn Pen.draw_segment(self, edit ink: List<Point>, from: Point, to: Point) {
   for step in 0..=steps {
     x = from.0 + share(to.0 - from.0, step, steps)
     y = from.1 + share(to.1 - from.1, step, steps)
+    height = if @hairline_at == y { 1 } else { @nib_height }
     for across in 0..@nib_width {
-      for up in 0..@nib_height { ink.push((x + across, y + up)) }
+      for up in 0..height { ink.push((x + across, y + up)) }
     }
   }
 }

@@ -52,3 +52,13 @@ test "each setting of the serifs adds to the one before" {
   expect picture(Pen { serifs: :feet }, strokes) == "#### .#.. .#.. ###."
   expect picture(Pen { serifs: :slab }, strokes) == "#### .#.# .#.. ###."
 }
+
+test "a heavy ring stays open inside" {
+  expect picture(Pen { nib_width: 2, nib_height: 2, corner: (2, 2) }, [:ring((0, 0), (5, 5))])
+    == ".#####. ####### ##...## ##...## ##...## ####### .#####."
+}
+
+test "a middle bar can be thinner than the others" {
+  strokes: List<Stroke> = [:ring((0, 0), (2, 5)), :line([(0, 3), (2, 3)])]
+  expect picture(Pen { nib_height: 2, hairline_at: 3 }, strokes) == "### ### #.# ### #.# ### ###"
+}
