@@ -1,0 +1,55 @@
+// Measures the features by which a reader knows a character.
+import ./glyph { Glyph, cell_height, ink_width }
+
+const sides = [(1, 0), (-1, 0), (0, 1), (0, -1)]
+
+// Counts the spaces that ink encloses, of which o has one and 8 has two.
+pub fn counters(drawn: Glyph) -> Int {
+  var filled = copy drawn, count = 0
+  for row in 0..cell_height {
+    for column in 0..ink_width {
+      if not filled.rows[row][column] and not flood(edit filled, column, row) { count += 1 }
+    }
+  }
+
+  count
+}
+
+// Fills a blank area with ink, and returns whether it was open to the outside.
+fn flood(edit drawn: Glyph, first_column: Int, first_row: Int) -> Bool {
+  var pending: List<(Int, Int)> = [(first_column, first_row)]
+  var is_open = false
+  while pending.pop() is some((column, row)) {
+    if not (0 <= row < cell_height and 0 <= column < ink_width) {
+      is_open = true
+    } else if not drawn.rows[row][column] {
+      drawn.rows[row][column] = true
+      for (across, down) in sides { pending.push((column + across, row + down)) }
+    }
+  }
+
+  is_open
+}
+
+// Returns the most separate strokes that one column crosses, which is three in an e.
+pub fn stacked_strokes(drawn: Glyph) -> Int {
+  var most = 0
+  for column in 0..ink_width {
+    var count = 0
+    for row in 0..cell_height {
+      if drawn.has_ink(column, row) and not drawn.has_ink(column, row - 1) { count += 1 }
+    }
+
+    most = max(most, count)
+  }
+
+  most
+}
+
+// Counts the pixels that tell two glyphs apart. A reader doesn't notice that a character sits a
+// little to one side, so this takes their closest overlap.
+pub fn contrast(a: Glyph, b: Glyph) -> Int {
+  var least = a.difference(b)
+  for shift in [-2, -1, 1, 2] { least = min(least, a.difference(b, shift)) }
+  least
+}

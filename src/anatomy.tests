@@ -1,0 +1,33 @@
+// Takes rows from the top, with spaces between them.
+fn drawing(rows: Str) -> Glyph {
+  var ink = List<glyph.Point>()
+  for y, row in rows.words().list().reversed() {
+    for x, pixel in row.bytes {
+      if pixel == '#' { ink.push((x, y)) }
+    }
+  }
+
+  Glyph.fit(ink) else panic("it doesn't fit")
+}
+
+test "a counter is closed all around, if only by diagonals" {
+  expect counters(drawing("### #.. ###")) == 0
+  expect counters(drawing(".##. #..# .##.")) == 1
+  expect counters(drawing("### #.# ### #.# ###")) == 2
+}
+
+test "the edge of the cell doesn't close a counter" {
+  expect counters(drawing("######### #........ #########")) == 0
+}
+
+test "bars that touch count as one stroke" {
+  expect stacked_strokes(drawing("### #.. ### #.. ###")) == 3
+  expect stacked_strokes(drawing("### #.. ### ### ###")) == 2
+}
+
+test "contrast ignores a move to one side" {
+  plain = drawing("# # # #")
+  flagged = drawing("### ..# ..# ..#")
+  expect plain.difference(flagged) == 8
+  expect contrast(plain, flagged) == 2 and contrast(flagged, plain) == 2
+}
