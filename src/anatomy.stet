@@ -53,3 +53,21 @@ pub fn contrast(a: Glyph, b: Glyph) -> Int {
   for shift in [-2, -1, 1, 2] { least = min(least, a.difference(b, shift)) }
   least
 }
+
+// Heavy strokes can fill a counter or run together, and serifs can close a gap that should be open.
+pub fn is_clogged(char: Char, drawn: Glyph) -> Bool {
+  (fewest, most) = allowed_counters(char)
+  not (fewest <= counters(drawn) <= most) or stacked_strokes(drawn) < bars(char)
+}
+
+table allowed_counters(char: Char) -> (Int, Int) {
+  'a' or 'b' or 'd' or 'e' or 'g' or 'o' or 'p' or 'q' or '6' or '9' => (1, 1)
+  '0'  => (1, 2)  // It has a dot or a slash.
+  '8'  => (2, 2)
+  else => (0, 0)
+}
+
+table bars(char: Char) -> Int {
+  'e' or 'g' or 's' or 'z' or '2' or '3' or '5' or '6' or '8' or '9' => 3
+  else => 1
+}

@@ -31,3 +31,10 @@ test "contrast ignores a move to one side" {
   expect plain.difference(flagged) == 8
   expect contrast(plain, flagged) == 2 and contrast(flagged, plain) == 2
 }
+
+test "a character is clogged by a filled counter, a closed gap or bars that touch" {
+  expect not is_clogged('o', drawing("### #.# ###")) and is_clogged('o', drawing("### ### ###"))
+  expect not is_clogged('n', drawing("### #.# #.#")) and is_clogged('n', drawing("### #.# ###"))
+  expect not is_clogged('s', drawing("### #.. ### ..# ###"))
+  expect is_clogged('s', drawing("### #.. ### ###"))
+}

@@ -2,13 +2,14 @@
 import ./glyph { Point }
 
 pub type Stroke =
-  | line(List<Point>)   // Its corners stay sharp.
-  | curve(List<Point>)  // Its corners are as round as the pen makes them.
-  | ring(Point, Point)  // A closed curve, given by two opposite corners.
-  | spur(Point)         // A serif to the left of a stem.
-  | flick(Point)        // A serif to the right of a stem.
-  | foot(Point)         // A serif on both sides of a stem.
-  | beak(Point, Int)    // A serif on the end of a bar, which points up (1) or down (-1).
+  | line(List<Point>)     // Its corners stay sharp.
+  | curve(List<Point>)    // Its corners are as round as the pen makes them.
+  | ring(Point, Point)    // A closed curve, given by two opposite corners.
+  | thread(Point, Point)  // A line that's one pixel thick, whatever the nib.
+  | spur(Point)           // A serif to the left of a stem.
+  | flick(Point)          // A serif to the right of a stem.
+  | foot(Point)           // A serif on both sides of a stem.
+  | beak(Point, Int)      // A serif on the end of a bar, which points up (1) or down (-1).
 
 pub type Serifs = sans | spurs | feet | slab
 
@@ -27,7 +28,8 @@ pub fn Pen.draw(self, strokes: [Stroke]) -> List<Point> {
   var ink = List<Point>()
   for stroke in strokes {
     path = @path(stroke)
-    for i in 1..path.size { @draw_segment(edit ink, path[i - 1], path[i]) }
+    pen = if stroke is :thread(_, _) { Pen {} } else { self }
+    for i in 1..path.size { pen.draw_segment(edit ink, path[i - 1], path[i]) }
   }
 
   ink
@@ -44,6 +46,11 @@ fn Pen.path(self, stroke: Stroke) -> List<Point> {
       path = @rounded(corners + corners[..3])
       copy path[1..path.size - 1]
     }
+    // It runs where the middle of the nib would. Its ends round opposite ways, to keep it centered.
+    :thread(from, to) => [
+      (from.0 + @nib_width / 2, from.1 + @nib_height / 2),
+      (to.0 + (@nib_width - 1) / 2, to.1 + @nib_height / 2),
+    ]
     :spur((x, y)) if @serifs is not :sans => [(x - 1, y), (x, y)]
     :flick((x, y)) if @serifs is not :sans => [(x, y), (x + 1, y)]
     :foot((x, y)) if @serifs is :feet | :slab => [(x - 1, y), (x + 1, y)]

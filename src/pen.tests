@@ -62,3 +62,8 @@ test "a middle bar can be thinner than the others" {
   strokes: List<Stroke> = [:ring((0, 0), (2, 5)), :line([(0, 3), (2, 3)])]
   expect picture(Pen { nib_height: 2, hairline_at: 3 }, strokes) == "### ### #.# ### #.# ### ###"
 }
+
+test "a thread stays thin, in the middle of a heavy ring" {
+  expect picture(Pen { nib_width: 2 }, [:ring((0, 0), (5, 4)), :thread((2, 2), (3, 2))])
+    == "####### ##...## ##.#.## ##...## #######"
+}

@@ -50,7 +50,7 @@ fn letter(char: Char, guides: Guides, forms: Forms) -> List<Stroke> {
       :curve([(right, waist), (0, waist), (0, 0), (right, 0)]),
       :flick((right, 0)),
     ]
-    'a' => [bowl, stem(right, 0, mean), :flick((right, 0))]
+    'a' => [bowl, stem(right, 0, mean), bar(0, right, right + 1)]  // The toe tells it from an o.
     'b' => [bowl, stem(0, 0, top), :spur((0, top))]
     'c' => [:curve([(right, mean), (0, mean), (0, 0), (right, 0)]), :beak((right, mean), -1)]
     'd' => [bowl, stem(right, 0, top), :spur((right, top)), :flick((right, 0))]
@@ -117,7 +117,6 @@ fn letter(char: Char, guides: Guides, forms: Forms) -> List<Stroke> {
     'z' => [
       :line([(0, mean), (right, mean), (right, mean - 1), (0, 1), (0, 0), (right, 0)]),
       :beak((0, mean), -1),
-      :beak((right, 0), 1),
     ]
     else => panic("there's no skeleton for {char}")
   }
@@ -143,11 +142,20 @@ fn digit(char: Char, guides: Guides, forms: Forms) -> List<Stroke> {
 
   match char {
     '0' => match forms {
-      :book => [oval, diagonal((0, 2), (right, top - 2))]
-      :simple => [oval, :ring((middle, top / 2), (right - middle, top / 2 + 1))]
-      :script => [oval, diagonal((0, top - 2), (right, 2))]
+      :book => [oval, :thread((0, 2), (right, top - 2))]
+      :simple => [
+        oval,
+        :thread((middle, top / 2), (right - middle, top / 2)),
+        :thread((middle, waist), (right - middle, waist)),
+      ]
+      :script => [oval, :thread((0, top - 2), (right, 2))]
     }
-    '1' => [:line([(0, top - 2), (middle, top), (middle, 0)]), bar(0, 0, 2 * middle)]
+    '1' => [
+      bar(top - 1, middle - 1, middle),
+      bar(top - 2, 0, middle),
+      stem(middle, 0, top),
+      bar(0, 0, 2 * middle),
+    ]
     '2' => [
       :curve([(0, top), (right, top), (right, waist), (0, waist), (0, 0)]),
       bar(0, 0, right),

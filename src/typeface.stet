@@ -1,4 +1,5 @@
 // What each trait means in pixels.
+import ./anatomy
 import ./genome { Genome }
 import ./glyph { Glyph, Point }
 import ./pen { Pen, Serifs }
@@ -9,12 +10,13 @@ const min_span = 4
 
 const corners = [(0, 0), (1, 1), (2, 2), (2, 3)]
 
-// A character that's too wide is condensed, and as a last resort it loses its serifs, as m and w do
-// in many fixed-width fonts. Returns none if it still can't fit the cell.
+// A character that's too wide or clogged is condensed, and then has its serifs trimmed, as m and w
+// do in many fixed-width fonts. Returns none if it still can't be drawn clearly in the cell.
 pub fn draw(genome: Genome, char: Char) -> Glyph? {
-  for serifs in [Serifs.all[genome.get(:serifs)], Serifs.sans] {
+  for serifs in reverse Serifs.all[..genome.get(:serifs) + 1] {
     for span in spans_to_try(genome, char) {
-      if Glyph.fit(ink(genome, char, span, serifs)) is some(fitted) { return fitted }
+      fitted = Glyph.fit(ink(genome, char, span, serifs)) else continue
+      if not anatomy.is_clogged(char, fitted) { return fitted }
     }
   }
 
@@ -23,9 +25,9 @@ pub fn draw(genome: Genome, char: Char) -> Glyph? {
 
 fn ink(genome: Genome, char: Char, span: Int, serifs: Serifs) -> List<Point> {
   guides = guides_for(genome, span)
-  is_crowded = char is 'a' | 'e' | 's' and x_height(genome) < 8
+  is_crowded = char is 'a' | 'e' | 's' | 'z' and x_height(genome) < 8
   pen = Pen {
-    nib_width: stem_width(genome, char),
+    nib_width: stem_width(genome, char, span),
     nib_height: bar_height(genome),
     corner: corners[genome.get(:round)],
     serifs,
@@ -33,7 +35,12 @@ fn ink(genome: Genome, char: Char, span: Int, serifs: Serifs) -> List<Point> {
   }
 
   strokes = skeleton.strokes(char, guides, Forms.all[genome.get(:forms)])
-  pen.draw(strokes).map(point => slanted(genome, point))
+  upright = pen.draw(strokes)
+
+  // A step would close the gaps in a heavy m or w, and among letters that only lean it isn't
+  // missed.
+  stays_upright = char is 'm' | 'w' and pen.nib_width > 1 and genome.get(:slant) == 1
+  if stays_upright { upright } else { slanted(genome, upright) }
 }
 
 fn x_height(genome: Genome) -> Int { 6 + genome.get(:height) }
@@ -42,18 +49,23 @@ fn digit_height(genome: Genome) -> Int { min(ascender_height(genome), x_height(g
 fn bar_height(genome: Genome) -> Int { 1 + genome.get(:bars) }
 
 // The heaviest stems would leave no room for what m, w and 0 have between them.
-fn stem_width(genome: Genome, char: Char) -> Int {
+fn stem_width(genome: Genome, char: Char, span: Int) -> Int {
   width = 1 + genome.get(:weight)
-  if char is 'm' | 'w' | '0' { min(width, 2) } else { width }
+  match char {
+    'm' | 'w' => min(width, 2)
+    '0' => min(width, span - 3)
+    else => width
+  }
 }
 
 // Lists the distances between the left and right guides, widest first.
 fn spans_to_try(genome: Genome, char: Char) -> List<Int> {
   width = genome.get(:width)
+  if char == '0' and width == 0 and genome.get(:weight) > 0 { return [min_span + 1, min_span] }
   if char is not 'm' | 'w' { return List.filled_by(width + 1, i => min_span + width - i) }
 
   // Three stems need an even span, with room for two gaps.
-  if stem_width(genome, char) > 1 { [6] } else if width == 0 { [4] } else { [6, 4] }
+  if genome.get(:weight) > 0 { [6] } else if width == 0 { [4] } else { [6, 4] }
 }
 
 fn guides_for(genome: Genome, span: Int) -> Guides {
@@ -67,9 +79,28 @@ fn guides_for(genome: Genome, span: Int) -> Guides {
   }
 }
 
-// Shears the drawing in even bands, of which a short letter has one, two or three.
-fn slanted(genome: Genome, point: Point) -> Point {
-  (x, y) = point
-  slant = genome.get(:slant)
-  if slant == 0 { point } else { (x + (y * (slant + 1)).floor_div(x_height(genome)), y) }
+fn slanted(genome: Genome, upright: [Point]) -> List<Point> {
+  var sheared = List<Point>()
+  for (x, y) in upright {
+    sheared.push((x + lean(genome, y), y))
+
+    // A thin diagonal would be torn apart where the row above it moves further than its own.
+    is_torn = lean(genome, y + 1) > lean(genome, y)
+      and upright.has((x + 1, y + 1))
+      and not upright.has((x, y + 1))
+    if is_torn { sheared.push((x + lean(genome, y) + 1, y)) }
+  }
+
+  sheared
+}
+
+// Returns how far a row moves to the right. A leaning letter has one step, at its waist, and an
+// italic one has a step every half of the x-height.
+fn lean(genome: Genome, y: Int) -> Int {
+  band = (2 * y).floor_div(x_height(genome))
+  match genome.get(:slant) {
+    0 => 0
+    1 => if band > 0 { 1 } else { 0 }
+    else => band
+  }
 }

@@ -30,3 +30,16 @@ test "every notch of every trait changes the plain alphabet" {
 
   expect Set.of(drawings).size == which.labels.size
 }
+
+test "feet that would close an n are left off" {
+  narrow = plain.changed(:weight, 1).changed(:width, 0)
+  expect picture(narrow.changed(:serifs, 2), 'n') == picture(narrow.changed(:serifs, 1), 'n')
+}
+
+test "a slant doesn't tear a thin diagonal" {
+  expect slanted(plain.changed(:slant, 1), [(0, 3), (1, 4)]) == [(0, 3), (1, 3), (2, 4)]
+}
+
+test "there's no room for an e with thick bars at the lowest height" {
+  expect draw(plain.changed(:height, 0).changed(:bars, 1), 'e') is none
+}

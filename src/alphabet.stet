@@ -1,0 +1,80 @@
+// A whole alphabet that's fit to offer. `Alphabet.grow` is the only way to get one.
+import ./anatomy
+import ./genome { Genome }
+import ./glyph { Glyph, baseline_row, cell_height }
+import ./skeleton { characters }
+import ./typeface
+
+// Within each group, every character is easily confused with every other.
+const look_alikes = "1il ij lt 17 0o 08 5s 2z 6b 9gq gy uv 38 56 68 89 aceo hn"
+
+// How many pixels have to tell two of those apart.
+const min_contrast = 3
+
+// `glyphs` is in the order of `characters`.
+pub type Alphabet { pub readonly genome: Genome, pub readonly glyphs: List<Glyph> }
+  claim @glyphs.size == characters.size
+  // No two characters are drawn identically.
+  claim every i in 0..@glyphs.size {
+    every j in 0..i { @glyphs[i] != @glyphs[j] }
+  }
+  // Every character has ink on the baseline, and only those with tails go below it.
+  claim every i in 0..@glyphs.size { @glyphs[i].rows[baseline_row].has(true) }
+  claim every i in 0..@glyphs.size {
+    has_tail(characters[i])
+      or every row in baseline_row + 1..cell_height { not @glyphs[i].rows[row].has(true) }
+  }
+
+// Why a genome can't be offered.
+pub type Flaw = cramped(Char) | off_baseline(Char) | too_alike(Char, Char)
+
+pub fn Alphabet.grow(genome: Genome) -> Alphabet {
+  var glyphs = List<Glyph>()
+  for char in characters {
+    glyphs.push(typeface.draw(genome, char) else fail Flaw.cramped(char))
+  }
+
+  inspect(genome, glyphs)
+}
+
+// Returns none for a character that isn't in the alphabet, such as a space.
+pub fn Alphabet.glyph(self, char: Char) -> Glyph? { @glyphs[try characters.find(char)] }
+
+fn inspect(genome: Genome, take glyphs: List<Glyph>) -> Alphabet {
+  require glyphs.size == characters.size
+
+  for i, drawn in glyphs {
+    char = characters[i]
+    if not is_on_baseline(char, drawn) { fail Flaw.off_baseline(char) }
+    if glyphs[..i].find(drawn) is some(twin) { fail Flaw.too_alike(characters[twin], char) }
+  }
+
+  if find_confusion(glyphs) is some((a, b)) { fail Flaw.too_alike(a, b) }
+
+  Alphabet { genome, glyphs }
+}
+
+fn find_confusion(glyphs: [Glyph]) -> (Char, Char)? {
+  for word in look_alikes.words() {
+    group = word.char_list()
+    for i, b in group {
+      for a in group[..i] {
+        contrast = anatomy.contrast(glyphs[position(a)], glyphs[position(b)])
+        if contrast < min_contrast { return (a, b) }
+      }
+    }
+  }
+
+  none
+}
+
+fn position(char: Char) -> Size {
+  characters.find(char) else panic("{char} isn't in the alphabet")
+}
+
+fn has_tail(char: Char) -> Bool { char is 'g' | 'j' | 'p' | 'q' | 'y' }
+
+fn is_on_baseline(char: Char, drawn: Glyph) -> Bool {
+  descends = drawn.rows[baseline_row + 1..].any(row => row.has(true))
+  drawn.rows[baseline_row].has(true) and descends == has_tail(char)
+}

@@ -1,0 +1,59 @@
+import ./genome { Locks, Trait, plain }
+
+fn with_glyph(char: Char, replacement: Glyph) -> Alphabet {
+  var glyphs = Alphabet.grow(plain).glyphs
+  glyphs[position(char)] = replacement
+  inspect(plain, glyphs)
+}
+
+fn plain_glyph(char: Char) -> Glyph { typeface.draw(plain, char) else panic("it doesn't fit") }
+
+test "the plain alphabet has every letter and digit, and nothing else" {
+  grown = Alphabet.grow(plain)
+  expect grown.glyphs.size == 36 and grown.glyph('q') == plain_glyph('q')
+  expect grown.glyph(each(' ', 'A')) is none
+}
+
+test "twins are refused, even if they aren't look-alikes" {
+  expect with_glyph('x', plain_glyph('m')) fails :too_alike('m', 'x')
+}
+
+test "look-alikes need three pixels between them" {
+  var one = plain_glyph('l')
+  one.rows[0][0] = true
+  one.rows[0][1] = true
+  expect with_glyph('1', one) fails :too_alike('1', 'l')
+  one.rows[0][2] = true
+  expect with_glyph('1', one).glyph('1') == one
+}
+
+test "a character that floats, sinks or has lost its tail is refused" {
+  var floating = plain_glyph('n'), sinking = plain_glyph('n')
+  floating.rows[12] = [false; 9]
+  sinking.rows[13][1] = true
+  expect with_glyph('n', each(floating, sinking)) fails :off_baseline('n')
+  expect with_glyph('p', plain_glyph('z')) fails :off_baseline('p')
+}
+
+test "every alphabet that can be offered keeps the rules, and every setting is in plenty of them" {
+  set_time_limit(300s)
+  var offered = List<Genome>()
+  for traits in plain.variations(Locks {}) {
+    grown = Alphabet.grow(traits) catch _ { continue }
+    offered.push(traits)
+    grids = grown.glyphs.map(drawn => drawn.grid())
+    expect Set.of(grids).size == 36
+    for i, grid in grids {
+      expect grid.size == 16 and grid.all(row => row.size == 10 and row.ends_with("."))
+      is_standing = grid.find_last_where(row => row.contains("#")) == 12
+      expect grid[12].contains("#") and is_standing != "gjpqy".contains("{characters[i]}")
+    }
+  }
+
+  expect offered.size > 12_000
+  for which in Trait.all {
+    for setting in 0..which.labels.size {
+      expect offered.count(traits => traits.get(which) == setting) > 1_000
+    }
+  }
+}
