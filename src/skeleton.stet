@@ -151,8 +151,8 @@ fn digit(char: Char, guides: Guides, forms: Forms) -> List<Stroke> {
       :script => [oval, :thread((0, top - 2), (right, 2))]
     }
     '1' => [
-      bar(top - 1, middle - 1, middle),
-      bar(top - 2, 0, middle),
+      bar(top, middle - 1, middle),
+      bar(top - 1, 0, middle),
       stem(middle, 0, top),
       bar(0, 0, 2 * middle),
     ]

@@ -1,0 +1,55 @@
+fn after_keeping(count: Int) -> Breeder {
+  var breeder = Breeder.new(1)
+  for _ in 0..count { breeder.pick(:favorite) }
+  breeder
+}
+
+fn Breeder.gap(self) -> Int { @favorite.genome.distance(@challenger.genome) }
+
+fn Breeder.changed_pixels(self) -> Int {
+  List.filled_by(36, i => @favorite.glyphs[i].difference(@challenger.glyphs[i])).sum()
+}
+
+test "a seed repeats its offers, and another makes different ones" {
+  expect Breeder.new(1).challenger == Breeder.new(1).challenger
+  expect Breeder.new(1).challenger != Breeder.new(2).challenger
+}
+
+test "the alphabet that's picked becomes the favorite, and meets a new challenger" {
+  before = Breeder.new(1)
+  var kept = copy before, swapped = copy before
+  kept.pick(:favorite)
+  swapped.pick(:challenger)
+  expect kept.favorite == before.favorite and kept.challenger != before.challenger
+  expect swapped.favorite == before.challenger and swapped.challenger != before.favorite
+}
+
+test "changes get finer, in notches and in pixels" {
+  var breeder = Breeder.new(each(1, 2, 3)), gaps = "", pixels = List<Int>()
+  for _ in 0..16 {
+    gaps.add_int(breeder.gap())
+    pixels.push(breeder.changed_pixels())
+    breeder.pick(:favorite)
+  }
+
+  expect gaps == "7766554433221111"
+  expect pixels[12..].sum() * 3 < pixels[..4].sum() * 2
+}
+
+test "the finest changes are all shown before any comes round again" {
+  var breeder = after_keeping(12), shown = List<Genome>()
+  for _ in 0..14 {
+    shown.push(breeder.challenger.genome)
+    breeder.pick(:favorite)
+  }
+
+  // There are 13 one-notch changes, but a short reach leaves h only two pixels from n.
+  expect Alphabet.grow(genome.plain.changed(:reach, 0)) fails :too_alike('h', 'n')
+  expect Set.of(shown[..12]).size == 12 and shown[12..] == shown[..2]
+}
+
+test "going wild keeps the favorite, and makes changes large again" {
+  var breeder = after_keeping(12)
+  breeder.go_wild()
+  expect breeder.gap() == 7 and breeder.favorite.genome == genome.plain
+}

@@ -1,0 +1,35 @@
+// Finds legible alphabets. There are few enough genomes to rank them all, so a search only comes up
+// empty if there's nothing to find.
+import random { Rng }
+import ./alphabet { Alphabet }
+import ./genome { Genome, Locks }
+
+// Finds an alphabet that looks different from the favorite. It's within `step` notches if any is,
+// and otherwise as near as can be. Of those, it has gone unseen longest, then changes most.
+pub fn challenger(
+  favorite: Alphabet,
+  locks: Locks,
+  step: Int,
+  last_shown: Map<Genome, Int>,
+  edit rng: Rng,
+) -> Alphabet? {
+  claim if result is some(found) { found.glyphs != favorite.glyphs }
+
+  var candidates = favorite.genome.variations(locks)
+  rng.shuffle(edit candidates)
+  candidates.sort_by(candidate => {
+    distance = candidate.distance(favorite.genome)
+    (max(distance, step), last_shown.get(candidate) else 0, -distance)
+  })
+
+  first_unlike(candidates, favorite)
+}
+
+fn first_unlike(candidates: [Genome], other: Alphabet) -> Alphabet? {
+  for candidate in candidates {
+    grown = Alphabet.grow(candidate) catch alphabet.Flaw(_) { continue }
+    if grown.glyphs != other.glyphs { return grown }
+  }
+
+  none
+}
