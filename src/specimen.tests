@@ -1,0 +1,35 @@
+import ./genome { plain }
+
+expect page(0, 7, 2) == ["glyphs", "1il 0o8"]
+expect page(1, 4, 1) == ["hs"]
+expect page(5, 100, 3) == [sample]
+
+test "the pages show every character, however small they are" {
+  cells = each(1..30)
+  line_count = each(1..4)
+  var shown = ""
+  for number in 0..sample.size {
+    found = page(number, cells, line_count)
+    expect 1 <= found.size <= line_count and found.all(line => 1 <= line.size <= cells)
+    shown.add(found.join(""))
+  }
+
+  expect characters.all(char => shown.contains("{char}"))
+}
+
+test "the telltale is a character that has changed" {
+  book = Alphabet.grow(plain)
+  expect telltale(book, Alphabet.grow(plain.changed(:forms, 1))) == 'y'
+}
+
+test "each block character holds two pixels, and a space takes a cell" {
+  var frame = Frame.new((30, 8))
+  typeset(edit frame, Alphabet.grow(plain), "n p", 0, 0, Style {})
+  expect frame.text().lines()[3..].map(line => line.trim_end()) == [
+    " █▀▀▀▀▄              █▀▀▀▀▄",
+    " █    █              █    █",
+    " █    █              █    █",
+    " ▀    ▀              █▀▀▀▀",
+    "                     █",
+  ]
+}
