@@ -1,10 +1,28 @@
 // The state of the interface. The rules of breeding are in breeder.stet.
 import ./breeder { Breeder }
+import ./genome { Trait }
 
 pub data App {
   breeder: Breeder,
   // Which part of the sample text is showing.
   page: Size = 0,
+  // A message about the last key, which stays until the next one.
+  notice: Text = "",
 }
 
 pub fn App.new(seed: u64) -> App { App { breeder: Breeder.new(seed) } }
+
+pub fn App.toggle_lock(edit self, which: Trait) {
+  if @breeder.locks.has(which) {
+    @breeder.unlock(which)
+    @notice = "Unlocked {which.name}."
+    return
+  }
+
+  @breeder.lock(which) catch breeder.NothingToVary(_) {
+    @notice = "Locking {which.name} would leave nothing to vary. Unlock another trait first."
+    return
+  }
+
+  @notice = "Locked {which.name}: {@breeder.favorite.genome.label(which)}."
+}

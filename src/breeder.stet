@@ -1,7 +1,7 @@
 // The two alphabets on offer, and what the designer can do with them.
 import random { Rng }
 import ./alphabet { Alphabet }
-import ./genome { Genome, Locks }
+import ./genome { Genome, Locks, Trait, trait_count }
 import ./search
 import ./taste { Choice, Taste }
 
@@ -9,6 +9,7 @@ pub type Breeder {
   pub readonly favorite: Alphabet,
   pub readonly challenger: Alphabet,
   pub readonly taste: Taste,
+  pub readonly locks: Locks = Locks {},
   picks: Int = 0,
   // The number of the last pick that each genome took part in.
   last_shown: Map<Genome, Int>,
@@ -16,6 +17,15 @@ pub type Breeder {
 }
   // The two alphabets differ in their pixels, and not just in their traits.
   claim @favorite.glyphs != @challenger.glyphs
+  // They agree on each locked trait, and no action changes a trait that was locked when it began.
+  claim @locks.allow(@favorite.genome, @challenger.genome)
+  claim every method { (old @locks).allow((old @favorite).genome, @favorite.genome) }
+  // Only unlocking removes a lock.
+  claim every method except [unlock] {
+    every i in 0..trait_count { @locks.is_locked[i] or not (old @locks).is_locked[i] }
+  }
+
+pub type NothingToVary {}
 
 pub fn Breeder.new(seed: u64) -> Breeder {
   var rng = random.new(seed)
@@ -42,10 +52,38 @@ pub fn Breeder.go_wild(edit self) {
   @offer(@favorite)
 }
 
+// Locks a trait at the favorite's setting. The challenger takes that setting too, and is replaced
+// if that leaves it illegible or just like the favorite.
+pub fn Breeder.lock(edit self, which: Trait) {
+  claim @favorite == old @favorite
+  claim if succeeds {
+    @locks.has(which)
+  } else {
+    @locks == old @locks and @challenger == old @challenger
+  }
+
+  locks = @locks.changed(which, true)
+  adjusted = @challenger.genome.changed(which, @favorite.genome.get(which))
+  @challenger = search.first_unlike([adjusted], @favorite)
+    else search.challenger(@favorite, locks, @taste.step(), @last_shown, edit @rng)
+    else fail NothingToVary {}
+  @locks = locks
+}
+
+pub fn Breeder.unlock(edit self, which: Trait) {
+  claim every other: Trait {
+    @locks.has(other) == (other != which and (old @locks).has(other))
+  }
+
+  @locks = @locks.changed(which, false)
+}
+
 // Pairs a favorite with a new challenger.
 fn Breeder.offer(edit self, take favorite: Alphabet) {
+  proved require @locks.allow(@favorite.genome, favorite.genome)
+
   // The search covers both of the last pair. They differ, so they can't both look like this one.
-  @challenger = search.challenger(favorite, Locks {}, @taste.step(), @last_shown, edit @rng)
+  @challenger = search.challenger(favorite, @locks, @taste.step(), @last_shown, edit @rng)
     else panic("one of the last pair would do")
   @favorite = favorite
 }

@@ -53,3 +53,34 @@ test "going wild keeps the favorite, and makes changes large again" {
   breeder.go_wild()
   expect breeder.gap() == 7 and breeder.favorite.genome == genome.plain
 }
+
+test "a locked trait survives taking every challenger" {
+  which = each(Trait.all)
+  var breeder = Breeder.new(1)
+  breeder.lock(which)
+  for _ in 0..8 {
+    breeder.pick(:challenger)
+    expect breeder.favorite.genome.get(which) == genome.plain.get(which)
+  }
+}
+
+test "a lock changes just that trait of the challenger" {
+  var breeder = Breeder.new(4)
+  before = breeder.challenger.genome
+  breeder.lock(:weight)
+  expect before.get(:weight) == 2 and breeder.challenger.genome == before.changed(:weight, 0)
+}
+
+test "the last free trait can't be locked, and still gives offers" {
+  free = each(Trait.all)
+  var breeder = after_keeping(12)
+  for which in Trait.all {
+    if which != free { breeder.lock(which) }
+  }
+
+  expect breeder.lock(free) fails NothingToVary {}
+  for choice in [Choice.favorite, :challenger, :challenger, :favorite] {
+    breeder.pick(choice)
+    expect breeder.challenger.genome.changed(free, genome.plain.get(free)) == genome.plain
+  }
+}

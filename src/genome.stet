@@ -40,16 +40,24 @@ pub data Locks { is_locked: [Bool; trait_count] = [false; trait_count] }
 
 pub fn Locks.has(self, which: Trait) -> Bool { @is_locked[Int(which)] }
 
-pub fn Locks.toggled(self, which: Trait) -> Locks {
+pub fn Locks.changed(self, which: Trait, locked: Bool) -> Locks {
   var is_locked = @is_locked
-  is_locked[Int(which)] = not @has(which)
+  is_locked[Int(which)] = locked
   Locks { is_locked }
+}
+
+pub spec fn Locks.allow(self, from: Genome, to: Genome) -> Bool {
+  every i in 0..trait_count { not @is_locked[i] or from.settings[i] == to.settings[i] }
 }
 
 // Lists every genome that shares this one's locked traits, including itself.
 pub fn Genome.variations(self, locks: Locks) -> List<Genome> {
+  claim every variation in result { locks.allow(self, variation) }
+
   var found: List<Genome> = [self]
   for which in Trait.all {
+    invariant every variation in found { locks.allow(self, variation) }
+
     if locks.has(which) { continue }
     found = found.flat_map(genome => {
       List.filled_by(which.labels.size, setting => genome.changed(which, setting))

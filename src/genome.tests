@@ -15,7 +15,7 @@ test "with no locks, each combination is a variation once" {
 
 test "variations leave a locked trait alone" {
   which = each(Trait.all)
-  found = plain.variations(Locks {}.toggled(which))
+  found = plain.variations(Locks {}.changed(which, true))
   expect found.size * which.labels.size == 31_104
   expect found.all(genome => genome.get(which) == plain.get(which))
 }

@@ -14,6 +14,7 @@ pub fn challenger(
   edit rng: Rng,
 ) -> Alphabet? {
   claim if result is some(found) { found.glyphs != favorite.glyphs }
+  claim if result is some(found) { locks.allow(favorite.genome, found.genome) }
 
   var candidates = favorite.genome.variations(locks)
   rng.shuffle(edit candidates)
@@ -25,7 +26,12 @@ pub fn challenger(
   first_unlike(candidates, favorite)
 }
 
-fn first_unlike(candidates: [Genome], other: Alphabet) -> Alphabet? {
+// Grows the first candidate that's legible and looks different from `other`.
+pub fn first_unlike(candidates: [Genome], other: Alphabet) -> Alphabet? {
+  claim if result is some(found) {
+    found.glyphs != other.glyphs and candidates.has(found.genome)
+  }
+
   for candidate in candidates {
     grown = Alphabet.grow(candidate) catch alphabet.Flaw(_) { continue }
     if grown.glyphs != other.glyphs { return grown }

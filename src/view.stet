@@ -3,12 +3,13 @@ import extra/term_ui as ui
 import extra/tui { Style }
 import ./alphabet { Alphabet }
 import ./app { App }
-import ./genome { Genome, Trait }
+import ./genome { Genome, Locks, Trait }
 import ./glyph { cell_width }
 import ./specimen { line_rows }
 import ./taste { wildest_step }
 
 const muted = Style { dim: true }
+const locked = Style { color: :magenta, reverse: true }
 const changed = Style { color: :yellow }
 
 // A specimen needs a title and a line of text, with one character beside the telltale.
@@ -16,14 +17,25 @@ const min_specimen_rows = 1 + line_rows
 const min_specimen_columns = 2 * cell_width
 
 pub fn show(edit state: App) {
+  ui.intercept_keys(event => {
+    if event is :key(_, _) { state.notice.clear() }
+    false
+  })
+
   status_line(state)
   choosing(edit state)
-  if ui.is_pressed(:char(' '), help: "text") { state.page += 1 }
-  if ui.is_pressed(:char('q'), help: "quit") { ui.quit() }
-  ui.key_help()
+  if ui.is_pressed(:char(' ')) { state.page += 1 }
+  if ui.is_pressed(:char('q')) { ui.quit() }
+  for i, digit in "123456789".char_list() {
+    if ui.is_pressed(:char(digit)) { state.toggle_lock(Trait.all[i]) }
+  }
 }
 
 fn status_line(state: App) {
+  if not state.notice.is_empty() {
+    return ui.label(state.notice, style: Style { ..changed, bold: true })
+  }
+
   step = state.breeder.taste.step()
   ui.row(() => {
     ui.label("Breed a Pixel Alphabet", style: Style { bold: true })
@@ -44,14 +56,15 @@ fn choosing(edit state: App) {
     telltale = specimen.telltale(a, b)
     show_specimen("A  your favorite", a, state.page, telltale, rows / 2)
     show_specimen("B  a variation", b, state.page, telltale, rows / 2)
-    if ui.is_pressed(:char('a'), help: "keep") { state.breeder.pick(:favorite) }
-    if ui.is_pressed(:char('b'), help: "take") { state.breeder.pick(:challenger) }
+    if ui.is_pressed(:char('a')) { state.breeder.pick(:favorite) }
+    if ui.is_pressed(:char('b')) { state.breeder.pick(:challenger) }
   })
 
-  trait_headings()
+  trait_headings(state.breeder.locks)
   trait_row("A", a.genome, a.genome)
   trait_row("B", b.genome, a.genome)
-  if ui.is_pressed(:char('w'), help: "wild") { state.breeder.go_wild() }
+  if ui.is_pressed(:char('w')) { state.breeder.go_wild() }
+  ui.label("a b pick   1-9 lock   w wild   space more text   q quit", style: muted)
 }
 
 fn show_specimen(title: Str, font: Alphabet, page: Size, telltale: Char?, rows: Size) {
@@ -81,11 +94,13 @@ fn column_width(which: Trait) -> Size {
   width
 }
 
-fn trait_headings() {
+// Each heading has its key. A lock shows as a star too, for terminals without color.
+fn trait_headings(locks: Locks) {
   ui.row(gap: 1, () => {
     ui.label("", width: :fixed(row_name_width))
-    for which in Trait.all {
-      ui.label(which.name, style: muted, width: :fixed(column_width(which)))
+    for i, which in Trait.all {
+      (mark, style) = if locks.has(which) { ("*", locked) } else { (" ", muted) }
+      ui.label("{i + 1}{mark}{which.name}", style: style, width: :fixed(column_width(which)))
     }
   })
 }

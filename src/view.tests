@@ -67,3 +67,17 @@ test "a screen of any size shows two different specimens, or else takes no pick"
     expect (columns < 20 or rows < 24) and player.state.breeder.favorite.genome == genome.plain
   }
 }
+
+test "a digit locks its trait and unlocks it, and the notice lasts until the next key" {
+  var player = Player.new()
+  expect player.press("3").contains("Locked weight: light.")
+  screen = player.press("b")
+  expect screen.contains("3*weight") and not screen.contains("Locked")
+  expect player.press("3").contains("3 weight")
+}
+
+test "it says why the last trait can't be locked" {
+  var player = Player.new()
+  screen = player.press("123456789")
+  expect screen.contains("Locking forms would leave nothing to vary") and screen.contains("9 forms")
+}
