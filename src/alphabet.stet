@@ -29,6 +29,8 @@ pub type Alphabet { pub readonly genome: Genome, pub readonly glyphs: List<Glyph
 pub type Flaw = cramped(Char) | off_baseline(Char) | too_alike(Char, Char)
 
 pub fn Alphabet.grow(genome: Genome) -> Alphabet {
+  claim if succeeds { result.genome == genome }
+
   var glyphs = List<Glyph>()
   for char in characters {
     glyphs.push(typeface.draw(genome, char) else fail Flaw.cramped(char))

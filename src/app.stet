@@ -6,6 +6,8 @@ pub data App {
   breeder: Breeder,
   // Which part of the sample text is showing.
   page: Size = 0,
+  // The selected generation, while she's looking through the history.
+  browsing: Size? = none,
   // A message about the last key, which stays until the next one.
   notice: Text = "",
 }
@@ -25,4 +27,13 @@ pub fn App.toggle_lock(edit self, which: Trait) {
   }
 
   @notice = "Locked {which.name}: {@breeder.favorite.genome.label(which)}."
+}
+
+// Starts at the favorite's parent, if it has one.
+pub fn App.open_history(edit self) { @browsing = max(@breeder.history.size - 2, 0) }
+
+pub fn App.go_back(edit self, index: Size) {
+  @breeder.go_back(index)
+  @browsing = none
+  @notice = "Went back to generation {index + 1}."
 }

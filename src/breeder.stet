@@ -5,11 +5,16 @@ import ./genome { Genome, Locks, Trait, trait_count }
 import ./search
 import ./taste { Choice, Taste }
 
+// A favorite, and how settled her taste was when it became one.
+pub data Generation { genome: Genome, taste: Taste }
+
 pub type Breeder {
   pub readonly favorite: Alphabet,
   pub readonly challenger: Alphabet,
   pub readonly taste: Taste,
   pub readonly locks: Locks = Locks {},
+  // Every favorite so far, oldest first.
+  pub readonly history: List<Generation>,
   picks: Int = 0,
   // The number of the last pick that each genome took part in.
   last_shown: Map<Genome, Int>,
@@ -24,6 +29,12 @@ pub type Breeder {
   claim every method except [unlock] {
     every i in 0..trait_count { @locks.is_locked[i] or not (old @locks).is_locked[i] }
   }
+  // The history ends with the favorite, and nothing is ever removed from it or changed in it.
+  claim @history.size > 0 and @history[@history.size - 1].genome == @favorite.genome
+  claim every method {
+    @history.size >= (old @history).size
+      and every i in 0..(old @history).size { @history[i] == (old @history)[i] }
+  }
 
 pub type NothingToVary {}
 
@@ -32,7 +43,8 @@ pub fn Breeder.new(seed: u64) -> Breeder {
   favorite = Alphabet.grow(genome.plain) catch _ { panic("the plain alphabet is legible") }
   challenger = search.challenger(favorite, Locks {}, taste.wildest_step, Map(), edit rng)
     else panic("the plain alphabet has variations")
-  Breeder { favorite, challenger, taste: Taste.new(), last_shown: Map(), rng }
+  first = Generation { genome: favorite.genome, taste: Taste.new() }
+  Breeder { favorite, challenger, taste: first.taste, history: [first], last_shown: Map(), rng }
 }
 
 pub fn Breeder.pick(edit self, choice: Choice) {
@@ -78,6 +90,21 @@ pub fn Breeder.unlock(edit self, which: Trait) {
   @locks = @locks.changed(which, false)
 }
 
+// Returns an ancestor as it would come back, with the traits that are locked now.
+pub fn Breeder.revived(self, index: Size) -> Alphabet {
+  require index < @history.size
+
+  search.nearest(@history[index].genome, @favorite, @locks)
+}
+
+// The ancestor returns as a new generation, so she can still get back to those that came after it.
+pub fn Breeder.go_back(edit self, index: Size) {
+  require index < @history.size
+
+  @taste = @history[index].taste
+  @offer(@revived(index))
+}
+
 // Pairs a favorite with a new challenger.
 fn Breeder.offer(edit self, take favorite: Alphabet) {
   proved require @locks.allow(@favorite.genome, favorite.genome)
@@ -85,5 +112,9 @@ fn Breeder.offer(edit self, take favorite: Alphabet) {
   // The search covers both of the last pair. They differ, so they can't both look like this one.
   @challenger = search.challenger(favorite, @locks, @taste.step(), @last_shown, edit @rng)
     else panic("one of the last pair would do")
+  if favorite.genome != @favorite.genome {
+    @history.push(Generation { genome: favorite.genome, taste: @taste })
+  }
+
   @favorite = favorite
 }

@@ -84,3 +84,68 @@ test "the last free trait can't be locked, and still gives offers" {
     expect breeder.challenger.genome.changed(free, genome.plain.get(free)) == genome.plain
   }
 }
+
+test "going back restores an ancestor and its step, and can itself be undone" {
+  var breeder = Breeder.new(1)
+  for _ in 0..8 { breeder.pick(:challenger) }
+  latest = breeder.favorite
+  breeder.go_back(0)
+  expect breeder.favorite.genome == genome.plain and breeder.gap() == 7
+  breeder.go_back(8)
+  expect breeder.favorite == latest and breeder.gap() == 5 and breeder.history.size == 11
+}
+
+test "an ancestor comes back with the traits that are locked now" {
+  var breeder = Breeder.new(4)
+  breeder.pick(:challenger)
+  breeder.lock(:weight)
+  breeder.go_back(0)
+  expect breeder.favorite.genome == genome.plain.changed(:weight, 2)
+}
+
+test "if a lock makes an ancestor illegible, its nearest legible relative comes back" {
+  low = genome.plain.changed(:height, 0)
+  var breeder = Breeder.new(1)
+  breeder.offer(Alphabet.grow(low))
+  breeder.offer(Alphabet.grow(genome.plain.changed(:height, 3).changed(:bars, 1)))
+  breeder.lock(:bars)
+  breeder.go_back(1)
+  expect breeder.favorite.genome == low.changed(:bars, 1).changed(:height, 1)
+}
+
+type Action = pick(Choice) | lock(Trait) | unlock(Trait) | go_back(u8) | go_wild
+type Actions = List<Action> where it.size <= 25
+
+test "any session keeps its locks and its favorites, and always has an offer" (
+  seed: u64,
+  actions: Actions,
+) {
+  set_time_limit(120s)
+  var breeder = Breeder.new(seed), locked = Map<Trait, Text>()
+  var favorites: List<Genome> = [genome.plain]
+  for action in actions {
+    match action {
+      :pick(choice) => breeder.pick(choice)
+      :lock(which) => {
+        breeder.lock(which) catch NothingToVary(_) { continue }
+        locked[which] = breeder.favorite.genome.label(which)
+      }
+      :unlock(which) => {
+        breeder.unlock(which)
+        _ = locked.swap_remove(which)
+      }
+      :go_back(index) => breeder.go_back(index % breeder.history.size)
+      :go_wild => breeder.go_wild()
+    }
+
+    favorites.push(breeder.favorite.genome)
+    expect breeder.changed_pixels() > 0
+    for which, label in locked {
+      expect breeder.favorite.genome.label(which) == label
+      expect breeder.challenger.genome.label(which) == label
+    }
+  }
+
+  favorites.dedup()
+  expect breeder.history.map(generation => generation.genome) == favorites
+}

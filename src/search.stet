@@ -26,6 +26,20 @@ pub fn challenger(
   first_unlike(candidates, favorite)
 }
 
+// Finds the legible alphabet that's nearest to `target`, among those that share the favorite's
+// locked traits.
+pub fn nearest(target: Genome, favorite: Alphabet, locks: Locks) -> Alphabet {
+  claim locks.allow(favorite.genome, result.genome)
+
+  var candidates = favorite.genome.variations(locks)
+  candidates.sort_by_int(candidate => candidate.distance(target))
+  for candidate in candidates {
+    return Alphabet.grow(candidate) catch alphabet.Flaw(_) { continue }
+  }
+
+  panic("the favorite itself would do")
+}
+
 // Grows the first candidate that's legible and looks different from `other`.
 pub fn first_unlike(candidates: [Genome], other: Alphabet) -> Alphabet? {
   claim if result is some(found) {

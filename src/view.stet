@@ -16,6 +16,8 @@ const changed = Style { color: :yellow }
 const min_specimen_rows = 1 + line_rows
 const min_specimen_columns = 2 * cell_width
 
+const history_rows = 4
+
 pub fn show(edit state: App) {
   ui.intercept_keys(event => {
     if event is :key(_, _) { state.notice.clear() }
@@ -23,7 +25,7 @@ pub fn show(edit state: App) {
   })
 
   status_line(state)
-  choosing(edit state)
+  if state.browsing is some(index) { browsing(edit state, index) } else { choosing(edit state) }
   if ui.is_pressed(:char(' ')) { state.page += 1 }
   if ui.is_pressed(:char('q')) { ui.quit() }
   for i, digit in "123456789".char_list() {
@@ -40,7 +42,9 @@ fn status_line(state: App) {
   ui.row(() => {
     ui.label("Breed a Pixel Alphabet", style: Style { bold: true })
     ui.spacer()
-    ui.label("changes: fine {"●".repeat(step)}{"○".repeat(wildest_step - step)} wild")
+    ui.label(
+      "generation {state.breeder.history.size}   changes: fine {"●".repeat(step)}{"○".repeat(wildest_step - step)} wild"
+    )
   })
 }
 
@@ -64,7 +68,27 @@ fn choosing(edit state: App) {
   trait_row("A", a.genome, a.genome)
   trait_row("B", b.genome, a.genome)
   if ui.is_pressed(:char('w')) { state.breeder.go_wild() }
-  ui.label("a b pick   1-9 lock   w wild   space more text   q quit", style: muted)
+  if ui.is_pressed(:char('h')) { state.open_history() }
+  ui.label("a b pick   1-9 lock   h history   w wild   space more text   q quit", style: muted)
+}
+
+fn browsing(edit state: App, index: Size) {
+  history = state.breeder.history
+  revived = state.breeder.revived(index)
+  caveat = if revived.genome == history[index].genome { "" } else { ", adjusted to your locks" }
+  ui.with_size(
+    (_, rows) => show_specimen("Generation {index + 1}{caveat}", revived, state.page, none, rows)
+  )
+
+  trait_headings(state.breeder.locks)
+  selected = ui.list("history", history.size, index, height: :fixed(history_rows), i => {
+    trait_row("{i + 1}", history[i].genome, state.breeder.favorite.genome)
+  })
+
+  state.browsing = selected
+  if ui.is_pressed(:enter) { state.go_back(selected) }
+  if ui.is_pressed(:escape) or ui.is_pressed(:char('h')) { state.browsing = none }
+  ui.label("↑ ↓ choose   enter go back to it   esc cancel   space more text", style: muted)
 }
 
 fn show_specimen(title: Str, font: Alphabet, page: Size, telltale: Char?, rows: Size) {

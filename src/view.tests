@@ -81,3 +81,26 @@ test "it says why the last trait can't be locked" {
   screen = player.press("123456789")
   expect screen.contains("Locking forms would leave nothing to vary") and screen.contains("9 forms")
 }
+
+const up = "\x1b[A"
+const escape = "\x1b"
+
+test "the history opens at the parent, and Enter goes back to the selected ancestor" {
+  var player = Player.new()
+  expect player.press("bbh").contains("─ Generation 2 ─")
+  expect player.press(up).contains("─ Generation 1 ─")
+  expect player.press("\r").contains("Went back to generation 1.")
+  expect player.state.breeder.favorite.genome == genome.plain
+}
+
+test "the history takes no picks, and Esc leaves it with nothing changed" {
+  var player = Player.new()
+  before = player.press(each("", "bb"))
+  _ = player.press("hab{up}")
+  expect player.press(escape) == before
+}
+
+test "the history says when a lock would change an ancestor" {
+  var player = Player.new(seed: 4)
+  expect player.press("b3h").contains("Generation 1, adjusted to your locks")
+}
