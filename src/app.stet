@@ -1,6 +1,7 @@
 // The state of the interface. The rules of breeding are in breeder.stet.
 import ./breeder { Breeder }
-import ./genome { Trait }
+import ./genome { Genome, Trait }
+import ./grids
 
 pub data App {
   breeder: Breeder,
@@ -8,6 +9,8 @@ pub data App {
   page: Size = 0,
   // The selected generation, while she's looking through the history.
   browsing: Size? = none,
+  saved: List<Genome> = [],
+  is_confirming_quit: Bool = false,
   // A message about the last key, which stays until the next one.
   notice: Text = "",
 }
@@ -36,4 +39,19 @@ pub fn App.go_back(edit self, index: Size) {
   @breeder.go_back(index)
   @browsing = none
   @notice = "Went back to generation {index + 1}."
+}
+
+pub fn App.save(edit self) {
+  name = grids.save(@breeder.favorite) catch e {
+    @notice = "Not saved: {e}"
+    return
+  }
+
+  @saved.push_unique(@breeder.favorite.genome)
+  @notice = "Saved A as {name}."
+}
+
+// The plain alphabet isn't work, since every session starts with it.
+pub fn App.has_unsaved_work(self) -> Bool {
+  @breeder.favorite.genome != genome.plain and not @saved.has(@breeder.favorite.genome)
 }

@@ -16,6 +16,9 @@ data Options {
 
 Options is cli.Cli
 
+// Nothing that's already on the disk is ever replaced or removed.
+claim never uses files except [io.save_new]
+
 // How long the program has to finish after a signal such as SIGTERM.
 const time_to_stop = 5s
 

@@ -27,10 +27,29 @@ pub fn show(edit state: App) {
   status_line(state)
   if state.browsing is some(index) { browsing(edit state, index) } else { choosing(edit state) }
   if ui.is_pressed(:char(' ')) { state.page += 1 }
-  if ui.is_pressed(:char('q')) { ui.quit() }
   for i, digit in "123456789".char_list() {
     if ui.is_pressed(:char(digit)) { state.toggle_lock(Trait.all[i]) }
   }
+
+  if ui.is_pressed(:char('q')) {
+    if state.has_unsaved_work() { state.is_confirming_quit = true } else { ui.quit() }
+  }
+
+  if state.is_confirming_quit { quit_dialog(edit state) }
+}
+
+fn quit_dialog(edit state: App) {
+  ui.dialog("quit", "Your favorite isn't saved", () => {
+    if ui.is_pressed(:char('s'), help: "save and quit") {
+      state.is_confirming_quit = false
+      state.save()
+      if not state.has_unsaved_work() { ui.quit() }
+    }
+
+    if ui.is_pressed(:char('q'), help: "quit anyway") { ui.quit() }
+    if ui.is_pressed(:escape, help: "stay") { state.is_confirming_quit = false }
+    ui.key_help()
+  })
 }
 
 fn status_line(state: App) {
@@ -69,7 +88,11 @@ fn choosing(edit state: App) {
   trait_row("B", b.genome, a.genome)
   if ui.is_pressed(:char('w')) { state.breeder.go_wild() }
   if ui.is_pressed(:char('h')) { state.open_history() }
-  ui.label("a b pick   1-9 lock   h history   w wild   space more text   q quit", style: muted)
+  if ui.is_pressed(:char('s')) { state.save() }
+  ui.label(
+    "a b pick   1-9 lock   h history   w wild   space more text   s save A   q quit",
+    style: muted,
+  )
 }
 
 fn browsing(edit state: App, index: Size) {

@@ -1,4 +1,8 @@
 // A Session runs the view with no terminal.
+import system { FakeDisk }
+import ./grids
+
+with Fs, Disk, FileInfo, FileControl = FakeDisk.new()
 
 type Player { state: App, session: ui.Session }
 
@@ -103,4 +107,51 @@ test "the history takes no picks, and Esc leaves it with nothing changed" {
 test "the history says when a lock would change an ancestor" {
   var player = Player.new(seed: 4)
   expect player.press("b3h").contains("Generation 1, adjusted to your locks")
+}
+
+test "s saves the favorite, and never over another file" {
+  Fs.files["alphabet-2.txt"] = copy "mine".bytes
+  var player = Player.new()
+  expect player.press("s").contains("Saved A as alphabet-1.txt.")
+  expect player.press("bs").contains("Saved A as alphabet-3.txt.")
+  expect Fs.files["alphabet-1.txt"] == grids.text(Alphabet.grow(genome.plain)).bytes
+  expect Fs.files["alphabet-2.txt"] == "mine"
+  expect Fs.files["alphabet-3.txt"] == grids.text(player.state.breeder.favorite).bytes
+}
+
+test "q asks first if the favorite isn't saved" {
+  (keys, has_quit, files) = each(
+    ("aq", true, 0),
+    ("bsq", true, 1),
+    ("bq", false, 0),
+    ("bsbq", false, 1),
+    ("bqq", true, 0),
+    ("bqs", true, 1),
+  )
+  var player = Player.new()
+  _ = player.press(keys)
+  expect player.session.has_quit() == has_quit and Fs.files.size == files
+}
+
+test "a save that fails says so, and doesn't quit" {
+  Fs.free_bytes = 0
+  var player = Player.new()
+  expect player.press(each("bs", "bqs")).contains("Not saved")
+  expect not player.session.has_quit() and player.state.has_unsaved_work()
+}
+
+test "any keys leave two specimens that differ on the screen" (seed: u64, choices: [u8; 20]) {
+  set_time_limit(120s)
+  var player = Player.new(seed)
+  _ = player.press("")
+  for choice in choices {
+    events = player.session.active_events()
+    player.session.send_event(events[choice % events.size])
+    screen = player.press("")
+    if player.session.has_quit() { return }
+    if player.state.browsing is none and not player.state.is_confirming_quit {
+      (a, b) = specimens(screen)
+      expect a != b
+    }
+  }
 }

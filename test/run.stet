@@ -2,6 +2,7 @@
 //
 // Keep this to starting, a key or two and quitting. Test whole screens with a ui.Session.
 import exec
+import io
 import net
 import settings
 import tasks
@@ -32,6 +33,9 @@ fn main() {
   wait_for(terminal, edit screen, "●●●●●●●")
   terminal.add("aa".bytes)
   wait_for(terminal, edit screen, "●●●●●●○")
+  terminal.add("bs".bytes)
+  wait_for(terminal, edit screen, "Saved A as alphabet-1.txt")
+  if not io.read_text("alphabet-1.txt").contains("\n9\n") { panic("the grids weren't saved") }
   terminal.add("q".bytes)
 
   // Read to the end, since it can't end while the terminal's buffer is full.

@@ -1,0 +1,17 @@
+import ./genome { plain }
+
+test "the file has a header, and then each character's name and pixels" {
+  font = Alphabet.grow(plain)
+  sections = text(font).split_text("\n\n").list()
+  expect sections.size == 37
+  expect sections[0].starts_with("cell: 10 x 16\nbaseline: under row 13\nheight: medium\n")
+  for i, char in "abcdefghijklmnopqrstuvwxyz0123456789".char_list() {
+    lines = sections[i + 1].lines()
+    drawn = font.glyph(char) else panic("{char} is missing")
+    expect lines.size == 17 and lines[0] == "{char}"
+    for row, line in lines[1..] {
+      expect line.size == 10
+      for column, pixel in line.bytes { expect (pixel == '#') == drawn.has_ink(column, row) }
+    }
+  }
+}
