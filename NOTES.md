@@ -15,3 +15,16 @@
 4. The two specimens differ in at least one pixel that I can see on the screen.
 5. Changes get finer as my taste settles.
 6. I never lose an alphabet that I picked by going back, or one that I saved by saving again.
+
+## Other rules
+- A variation is at most 7 notches from the favorite at first. That falls by one for every two picks
+  of A or four of B, down to 1. It's exceeded only if nothing legible is that near.
+- Within that limit, every legible variation comes up for a pick before any comes round again.
+- Locking a trait gives B that setting too. B is replaced if it would then be illegible, or just like A.
+- A lock holds a trait's setting, and not its pixels. A crowded character, such as a bold m, may be
+  condensed, thinned, left upright or have its serifs trimmed.
+- Going back adds the ancestor as a new generation, and restores how fine the changes were then. If
+  the locks would make it illegible, the nearest legible alphabet comes back, as the preview shows.
+- Picks are ignored while the terminal is too small for both specimens (under 20 by 23).
+- `q` asks first if the favorite is unsaved, unless it's the starting alphabet. Ctrl-C doesn't ask.
+- The history lasts for one session, and a saved file can't be loaded again.
