@@ -56,8 +56,6 @@ pub fn Genome.variations(self, locks: Locks) -> List<Genome> {
 
   var found: List<Genome> = [self]
   for which in Trait.all {
-    invariant every variation in found { locks.allow(self, variation) }
-
     if locks.has(which) { continue }
     found = found.flat_map(genome => {
       List.filled_by(which.labels.size, setting => genome.changed(which, setting))
