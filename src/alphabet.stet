@@ -21,7 +21,7 @@ pub type Alphabet { pub readonly genome: Genome, pub readonly glyphs: List<Glyph
   // Every character has ink on the baseline, and only those with tails go below it.
   claim every i in 0..@glyphs.size { @glyphs[i].rows[baseline_row].has(true) }
   claim every i in 0..@glyphs.size {
-    has_tail(characters[i])
+    (characters[i] is 'g' | 'j' | 'p' | 'q' | 'y')
       or every row in baseline_row + 1..cell_height { not @glyphs[i].rows[row].has(true) }
   }
 
