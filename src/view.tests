@@ -1,6 +1,8 @@
 // A Session runs the view with no terminal.
+import crc
 import system { FakeDisk }
 import ./grids
+import ./helpers { close_pairs }
 
 with Fs, Disk, FileInfo, FileControl = FakeDisk.new()
 
@@ -117,6 +119,62 @@ test "s saves the favorite, and never over another file" {
   expect Fs.files["alphabet-1.txt"] == grids.text(Alphabet.grow(genome.plain)).bytes
   expect Fs.files["alphabet-2.txt"] == "mine"
   expect Fs.files["alphabet-3.txt"] == grids.text(player.state.breeder.favorite).bytes
+}
+
+fn saved_text() -> Text {
+  Fs.files["alphabet-1.txt"].utf8() else panic("it isn't text")
+}
+
+fn Player.favorite_settings(self) -> Text {
+  Trait.all.map(which => @state.breeder.favorite.genome.label(which)).join(" ")
+}
+
+test "every pair in a saved alphabet is at least three pixels apart" {
+  (seed, keys) = each((152, "bs"), (23, "bs"), (99, "bbbs"))
+  var player = Player.new(u64(seed))
+  _ = player.press(keys)
+  expect close_pairs(saved_text()) == []
+}
+
+test "the variation that a lock leaves keeps its characters apart" {
+  var player = Player.new(seed: 152)
+  _ = player.press("4bs")
+  expect saved_text().contains("serifs: none\n")
+  expect close_pairs(saved_text()) == []
+}
+
+// Reads back the word that begins the upper specimen, which takes six cells.
+fn first_word(screen: Str) -> List<Text> {
+  screen.lines()[2..2 + line_rows].map(line => {
+    var start = ""
+    for char in line.char_list().first_items(6 * cell_width) { start.push_char(char) }
+    copy start.trim_end()
+  })
+}
+
+test "an ancestor comes back with its locks, its characters apart, and as the preview showed" {
+  var player = Player.new(seed: 7)
+  preview = player.press("b23h")
+  expect player.favorite_settings() == "medium square black feet normal thick medium leaning book"
+  expect preview.contains("Generation 1, adjusted to your locks")
+  previewed = player.state.breeder.revived(0)
+
+  expect first_word(player.press("\rs")) == first_word(preview)
+  expect saved_text() == grids.text(previewed)
+  expect saved_text().contains("round: square\nweight: black\n")
+  expect close_pairs(saved_text()) == []
+}
+
+// The closest pairs are h and n in the starting alphabet, and b and h in the black one.
+test "an alphabet whose closest pair is exactly three pixels apart is saved with its pixels intact" {
+  (keys, settings, checksum) = each(
+    ("s", "medium soft light none normal thin medium upright book", 0xbeb852b0),
+    ("bs", "medium soft black slab wide thin long upright book", 0x9cecdf26),
+  )
+  var player = Player.new(seed: 2)
+  _ = player.press(keys)
+  expect player.favorite_settings() == settings
+  expect crc.crc32(0, saved_text()) == checksum and close_pairs(saved_text()) == []
 }
 
 test "q asks first if the favorite isn't saved" {

@@ -1,0 +1,47 @@
+// Measures an alphabet from its text grids, as a user would. It shares no code with the program's
+// own count of pixels, so that one slip can't fool both.
+
+// A character's name, and the ink in each of its rows as bits.
+type Drawing { name: Text, rows: List<Int> }
+
+// Lists the pairs in a saved file that are under three pixels apart, each as in "bh 1".
+pub fn close_pairs(saved: Str) -> List<Text> {
+  drawings = saved.split_text("\n\n").list()[1..].map(section => read_drawing(section))
+  expect drawings.size == 36
+
+  var found = List<Text>()
+  for i, b in drawings {
+    for a in drawings[..i] {
+      pixels = pixels_apart(a.rows, b.rows)
+      if pixels < 3 { found.push("{a.name}{b.name} {pixels}") }
+    }
+  }
+
+  found
+}
+
+fn read_drawing(section: Str) -> Drawing {
+  lines = section.lines()
+  rows = lines[1..].map(line => {
+    var bits = 0
+    for pixel in line.bytes {
+      bits = 2 * bits + if pixel == '#' { 1 } else { 0 }
+    }
+
+    bits
+  })
+
+  Drawing { name: lines[0], rows }
+}
+
+// Slides one drawing all the way across the other, and takes their best overlap.
+fn pixels_apart(a: [Int], b: [Int]) -> Int {
+  var least = Int.max_value()
+  for shift in 0..=20 {
+    var count = 0
+    for i, row in a { count += ((row << 10) ^ (b[i] << shift)).count_ones() }
+    least = min(least, count)
+  }
+
+  least
+}
