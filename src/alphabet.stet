@@ -18,6 +18,10 @@ pub type Alphabet { pub readonly genome: Genome, pub readonly glyphs: List<Glyph
   claim every i in 0..@glyphs.size {
     every j in 0..i { @glyphs[i] != @glyphs[j] }
   }
+  // Any two are at least three pixels apart, even with one moved sideways.
+  claim every i in 0..@glyphs.size {
+    every j in 0..i { anatomy.contrast(@glyphs[j], @glyphs[i]) >= 3 }
+  }
   // Every character has ink on the baseline, and only those with tails go below it.
   claim every i in 0..@glyphs.size { @glyphs[i].rows[baseline_row].has(true) }
   claim every i in 0..@glyphs.size {

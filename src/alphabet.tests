@@ -1,4 +1,7 @@
+import crc
 import ./genome { Locks, Trait, plain }
+import ./grids as saved
+import ./helpers { close_pairs }
 
 fn with_glyph(char: Char, replacement: Glyph) -> Alphabet {
   var glyphs = Alphabet.grow(plain).glyphs
@@ -56,4 +59,22 @@ test "every alphabet that can be offered keeps the rules, and every setting is i
       expect offered.count(traits => traits.get(which) == setting) > 1_000
     }
   }
+}
+
+test "all that are offered keep any two characters apart, and none of those is lost or redrawn" {
+  set_time_limit(300s)
+  var legible = 0, illegible = 0, checksum: u32 = 0
+  for traits in plain.variations(Locks {}) {
+    text = saved.text(Alphabet.grow(traits)) catch _ { continue }
+    if close_pairs(text).is_empty() {
+      legible += 1
+      checksum = crc.crc32(checksum, text)
+    } else {
+      illegible += 1
+    }
+  }
+
+  // These should only change when the drawings or the rules are meant to.
+  expect legible == 12_265 and checksum == 0x4b1de14f
+  expect illegible == 0
 }

@@ -1,8 +1,8 @@
 // Measures an alphabet from its text grids, as a user would. It shares no code with the program's
 // own count of pixels, so that one slip can't fool both.
 
-// A character's name, and the ink in each of its rows as bits.
-type Drawing { name: Text, rows: List<Int> }
+// A character's name, each of its rows as bits, and how many pixels of ink it has.
+type Drawing { name: Text, rows: List<Int>, ink: Int }
 
 // Lists the pairs in a saved file that are under three pixels apart, each as in "bh 1".
 pub fn close_pairs(saved: Str) -> List<Text> {
@@ -12,6 +12,8 @@ pub fn close_pairs(saved: Str) -> List<Text> {
   var found = List<Text>()
   for i, b in drawings {
     for a in drawings[..i] {
+      // No move makes up for a difference in ink, and skipping those pairs keeps the tests quick.
+      if (a.ink - b.ink).abs() >= 3 { continue }
       pixels = pixels_apart(a.rows, b.rows)
       if pixels < 3 { found.push("{a.name}{b.name} {pixels}") }
     }
@@ -31,7 +33,7 @@ fn read_drawing(section: Str) -> Drawing {
     bits
   })
 
-  Drawing { name: lines[0], rows }
+  Drawing { name: lines[0], rows, ink: rows.sum(row => row.count_ones()) }
 }
 
 // Slides one drawing all the way across the other, and takes their best overlap.
