@@ -11,7 +11,8 @@
 ## Rules that must always hold
 1. Every character fits the same cell and sits on the same baseline.
 2. A trait that I've locked never changes, even when I go back to an ancestor.
-3. No alphabet that I'm offered draws two characters identically, and easily confused ones stay apart.
+3. In every alphabet that I'm shown or can save, any two characters differ by at least three pixels,
+   with one moved sideways to where they overlap best.
 4. The two specimens differ in at least one pixel that I can see on the screen.
 5. Changes get finer as my taste settles.
 6. I never lose an alphabet that I picked by going back, or one that I saved by saving again.

@@ -5,10 +5,7 @@ import ./glyph { Glyph, baseline_row, cell_height }
 import ./skeleton { characters }
 import ./typeface
 
-// Within each group, every character is easily confused with every other.
-const look_alikes = "1il ij lt 17 0o 08 5s 2z 6b 9gq gy uv 38 56 68 89 aceo hn"
-
-// How many pixels have to tell two of those apart.
+// How many pixels have to tell any two characters apart.
 const min_contrast = 3
 
 // `glyphs` is in the order of `characters`.
@@ -48,34 +45,19 @@ pub fn Alphabet.glyph(self, char: Char) -> Glyph? { @glyphs[try characters.find(
 
 fn inspect(genome: Genome, take glyphs: List<Glyph>) -> Alphabet {
   require glyphs.size == characters.size
+  claim if succeeds { result.genome == genome }
 
   for i, drawn in glyphs {
     char = characters[i]
     if not is_on_baseline(char, drawn) { fail Flaw.off_baseline(char) }
-    if glyphs[..i].find(drawn) is some(twin) { fail Flaw.too_alike(characters[twin], char) }
-  }
-
-  if find_confusion(glyphs) is some((a, b)) { fail Flaw.too_alike(a, b) }
-
-  Alphabet { genome, glyphs }
-}
-
-fn find_confusion(glyphs: [Glyph]) -> (Char, Char)? {
-  for word in look_alikes.words() {
-    group = word.char_list()
-    for i, b in group {
-      for a in group[..i] {
-        contrast = anatomy.contrast(glyphs[position(a)], glyphs[position(b)])
-        if contrast < min_contrast { return (a, b) }
+    for j in 0..i {
+      if anatomy.contrast(glyphs[j], drawn) < min_contrast {
+        fail Flaw.too_alike(characters[j], char)
       }
     }
   }
 
-  none
-}
-
-fn position(char: Char) -> Size {
-  characters.find(char) else panic("{char} isn't in the alphabet")
+  Alphabet { genome, glyphs }
 }
 
 fn has_tail(char: Char) -> Bool { char is 'g' | 'j' | 'p' | 'q' | 'y' }

@@ -49,6 +49,8 @@ pub fn stacked_strokes(drawn: Glyph) -> Int {
 // Counts the pixels that tell two glyphs apart. A reader doesn't notice that a character sits a
 // little to one side, so this takes their closest overlap.
 pub fn contrast(a: Glyph, b: Glyph) -> Int {
+  claim if a == b { result <= 0 }
+
   var least = a.difference(b)
   for shift in [-2, -1, 1, 2] { least = min(least, a.difference(b, shift)) }
   least

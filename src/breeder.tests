@@ -85,6 +85,20 @@ test "the last free trait can't be locked, and still gives offers" {
   }
 }
 
+test "a lock is refused if the only variation left has characters that are too close" {
+  black = genome.plain.changed(:round, 0).changed(:weight, 2).changed(:height, 2).changed(:slant, 1)
+  expect Alphabet.grow(black) fails :too_alike('b', 'h')
+  var breeder = Breeder.new(1)
+  breeder.offer(Alphabet.grow(black.changed(:bars, 1)))
+  for which in Trait.all {
+    if which is not :bars | :reach { breeder.lock(which) }
+  }
+
+  expect breeder.lock(:reach) fails NothingToVary {}
+  breeder.pick(:favorite)
+  expect breeder.changed_pixels() > 0
+}
+
 test "going back restores an ancestor and its step, and can itself be undone" {
   var breeder = Breeder.new(1)
   for _ in 0..8 { breeder.pick(:challenger) }
