@@ -1,5 +1,5 @@
 // A whole alphabet that's fit to offer. `Alphabet.grow` is the only way to get one.
-import ./anatomy
+import ./anatomy { contrast, silhouette }
 import ./genome { Genome }
 import ./glyph { Glyph, baseline_row, cell_height }
 import ./skeleton { characters }
@@ -17,7 +17,9 @@ pub type Alphabet { pub readonly genome: Genome, pub readonly glyphs: List<Glyph
   }
   // Any two are at least three pixels apart, even with one moved sideways.
   claim every i in 0..@glyphs.size {
-    every j in 0..i { anatomy.contrast(@glyphs[j], @glyphs[i]) >= 3 }
+    every j in 0..i {
+      contrast(silhouette(@glyphs[j]), silhouette(@glyphs[i])) >= 3
+    }
   }
   // Every character has ink on the baseline, and only those with tails go below it.
   claim every i in 0..@glyphs.size { @glyphs[i].rows[baseline_row].has(true) }
@@ -47,11 +49,12 @@ fn inspect(genome: Genome, take glyphs: List<Glyph>) -> Alphabet {
   require glyphs.size == characters.size
   claim if succeeds { result.genome == genome }
 
+  silhouettes = glyphs.map(drawn => silhouette(drawn))
   for i, drawn in glyphs {
     char = characters[i]
     if not is_on_baseline(char, drawn) { fail Flaw.off_baseline(char) }
     for j in 0..i {
-      if anatomy.contrast(glyphs[j], drawn) < min_contrast {
+      if contrast(silhouettes[j], silhouettes[i]) < min_contrast {
         fail Flaw.too_alike(characters[j], char)
       }
     }

@@ -46,14 +46,41 @@ pub fn stacked_strokes(drawn: Glyph) -> Int {
   most
 }
 
+// Each of a glyph's rows as bits. An alphabet has 630 pairs to compare, which is too slow to do a
+// pixel at a time.
+pub type Silhouette { rows: [u16; cell_height] }
+
+pub fn silhouette(drawn: Glyph) -> Silhouette {
+  var rows = [u16(0); cell_height]
+  for row, pixels in drawn.rows {
+    for column, is_ink in pixels {
+      if is_ink { rows[row] |= u16(1) << column }
+    }
+  }
+
+  Silhouette { rows }
+}
+
 // Counts the pixels that tell two glyphs apart. A reader doesn't notice that a character sits a
 // little to one side, so this takes their closest overlap.
-pub fn contrast(a: Glyph, b: Glyph) -> Int {
-  claim if a == b { result <= 0 }
+pub fn contrast(a: Silhouette, b: Silhouette) -> Int {
+  claim if a == b { result == 0 }
 
-  var least = a.difference(b)
-  for shift in [-2, -1, 1, 2] { least = min(least, a.difference(b, shift)) }
+  var least = difference(a, b, 0)
+  for shift in [-2, -1, 1, 2] { least = min(least, difference(a, b, shift)) }
   least
+}
+
+// Counts the pixels that differ, once `b` has been moved `shift` columns to the right.
+fn difference(a: Silhouette, b: Silhouette, shift: Int) -> Int {
+  // Only ever shifting bits up means that ink which leaves the cell still counts.
+  (a_shift, b_shift) = (max(-shift, 0), max(shift, 0))
+  var count = 0
+  for row in 0..cell_height {
+    count += ((Int(a.rows[row]) << a_shift) ^ (Int(b.rows[row]) << b_shift)).count_ones()
+  }
+
+  count
 }
 
 // Heavy strokes can fill a counter or run together, and serifs can close a gap that should be open.

@@ -29,7 +29,13 @@ test "contrast ignores a move to one side" {
   plain = drawing("# # # #")
   flagged = drawing("### ..# ..# ..#")
   expect plain.difference(flagged) == 8
-  expect contrast(plain, flagged) == 2 and contrast(flagged, plain) == 2
+  (a, b) = (silhouette(plain), silhouette(flagged))
+  expect contrast(a, b) == 2 and contrast(b, a) == 2
+}
+
+test "ink that's moved past the edge of the cell still counts" {
+  wide = silhouette(drawing("#.......#"))
+  expect difference(wide, wide, each(-2, -1, 1, 2)) == 4
 }
 
 test "a character is clogged by a filled counter, a closed gap or bars that touch" {

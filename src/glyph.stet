@@ -38,12 +38,12 @@ pub fn Glyph.has_ink(self, column: Int, row: Int) -> Bool {
   0 <= row < cell_height and 0 <= column < ink_width and @rows[row][column]
 }
 
-// Counts the pixels that differ, once `other` has been moved `shift` columns to the right.
-pub fn Glyph.difference(self, other: Glyph, shift: Int = 0) -> Int {
+// Counts the pixels that differ.
+pub fn Glyph.difference(self, other: Glyph) -> Int {
   var count = 0
   for row in 0..cell_height {
-    for column in min(shift, 0)..ink_width + max(shift, 0) {
-      if @has_ink(column, row) != other.has_ink(column - shift, row) { count += 1 }
+    for column in 0..ink_width {
+      if @has_ink(column, row) != other.has_ink(column, row) { count += 1 }
     }
   }
 

@@ -18,9 +18,8 @@ test "a drawing that's too large is refused, and not cropped" {
 
 expect Glyph.fit([]) is none
 
-test "differences are counted on both sides, and past the edge of the cell" {
+test "differences are counted on both sides" {
   wide = glyph_of([(0, 0), (8, 0)])
   expect wide.difference(wide) == 0
   expect wide.difference(glyph_of([(0, 0)])) == 3
-  expect wide.difference(wide, shift: each(-1, 1)) == 4
 }
