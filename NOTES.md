@@ -1,21 +1,19 @@
 # Notes
 
 ## Open questions
-- **Are both specimens new?** The spec doesn't say. Here A is her favorite so far and B is a
-  variation of it, so that no choice forces her to give up an alphabet that she likes.
-- **What if an ancestor differs in a locked trait?** The lock wins, since a locked trait "never
-  changes". The ancestor comes back with the locked setting.
-- **What if she locks everything?** Then two specimens couldn't differ, so the lock that would leave
-  nothing to vary is refused.
+None.
 
 ## Rules that must always hold
 1. Every character fits the same cell and sits on the same baseline.
-2. A trait that I've locked never changes, even when I go back to an ancestor.
+2. A trait that I've locked never changes, even to keep characters apart. When I go back, the lock
+   wins over the ancestor's setting.
 3. In every alphabet that I'm shown or can save, any two characters differ by at least three pixels,
    with one moved sideways to where they overlap best.
-4. The two specimens differ in at least one pixel that I can see on the screen.
+4. There's always a variation on offer, and it differs from A in at least one pixel that I can see
+   on the screen. The lock that would leave nothing to vary is refused.
 5. Changes get finer as my taste settles.
 6. I never lose an alphabet that I picked by going back, or one that I saved by saving again.
+7. A is my favorite so far, and B is a variation of it.
 
 ## Other rules
 - A variation is at most 7 notches from the favorite at first. That falls by one for every two picks

@@ -33,6 +33,10 @@ weight of horizontal strokes), reach (of ascenders and tails), slant and forms (
 a, i, m, y and 0). A saved file lists them, and then has a 10 by 16 grid of `#` and `.` for each
 character.
 
+**Any two of an alphabet's 36 characters differ by at least three pixels,** counted with one moved up
+to two columns sideways, to where they overlap best. Exactly three is enough. An alphabet that breaks
+this rule never appears as A, as B or in the history, so it can't be saved either.
+
 ## What you can rely on
 
 **Proved**
@@ -44,17 +48,19 @@ character.
 - No generation is ever removed from the history, or changed in it.
 
 **Checked on every alphabet before it's offered,** with a proof that none can skip the check
-- No two characters are identical.
+- No two characters are identical, or under three pixels apart. Counting those pixels is only tested.
 - Every character has ink on the baseline, and only g, j, p, q and y go below it. All have the same
   size of cell.
 
 **Checked at run time, by code that's only tested**
 - A drawing that's too large for the cell is never cropped to fit.
-- Look-alikes such as 1, i and l differ by three pixels or more, and bowls and gaps stay open.
+- Bowls and gaps stay open.
 
 **Only tested**
 - There's always another variation to offer.
-- Going back restores the ancestor.
+- Every setting of every trait is in over 900 of the alphabets on offer.
+- Going back restores the ancestor, as its preview showed it.
 - The screen and the saved file show the alphabet's own pixels, and a save replaces no file.
 
-The tests try all 31,104 combinations of traits. About 12,600 are legible enough to offer.
+The tests try all 31,104 combinations of traits. 12,265 are legible enough to offer, and the tests
+check the three-pixel rule again on the saved text of each.
