@@ -55,7 +55,14 @@ pub fn telltale(a: Alphabet, b: Alphabet) -> Char {
     if a.glyphs[i] != b.glyphs[i] and change > most { (best, most) = (i, change) }
   }
 
+  proof is_listed_once(best)
   characters[best]
+}
+
+// Looking a character up leads back to its own glyph.
+proof fn is_listed_once(index: Int) {
+  require 0 <= index < characters.size
+  claim characters.find(characters[index]) == index
 }
 
 // Draws one line of text, with its top left corner at this column and row of the frame.
