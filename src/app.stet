@@ -18,6 +18,10 @@ pub data App {
 pub fn App.new(seed: u64) -> App { App { breeder: Breeder.new(seed) } }
 
 pub fn App.toggle_lock(edit self, which: Trait) {
+  claim every other: Trait {
+    other == which or @breeder.locks.has(other) == (old @breeder).locks.has(other)
+  }
+
   if @breeder.locks.has(which) {
     @breeder.unlock(which)
     @notice = "Unlocked {which.name}."

@@ -29,6 +29,8 @@ pub type Breeder {
   claim every method except [unlock] {
     every i in 0..trait_count { @locks.is_locked[i] or not (old @locks).is_locked[i] }
   }
+  // Nothing else touches the locks at all, apart from locking.
+  claim every method except [lock, unlock] { @locks == old @locks }
   // The history ends with the favorite, and nothing is ever removed from it or changed in it.
   claim @history.size > 0 and @history[@history.size - 1].genome == @favorite.genome
   claim every method {
@@ -39,6 +41,8 @@ pub type Breeder {
 pub type NothingToVary {}
 
 pub fn Breeder.new(seed: u64) -> Breeder {
+  claim every which: Trait { not result.locks.has(which) }
+
   var rng = random.new(seed)
   favorite = Alphabet.grow(genome.plain) catch _ { panic("the plain alphabet is legible") }
   challenger = search.challenger(favorite, Locks {}, taste.wildest_step, Map(), edit rng)
@@ -67,9 +71,11 @@ pub fn Breeder.go_wild(edit self) {
 // Locks a trait at the favorite's setting. The challenger takes that setting too, and is replaced
 // if that leaves it illegible or just like the favorite.
 pub fn Breeder.lock(edit self, which: Trait) {
-  claim @favorite == old @favorite
+  claim @favorite == old @favorite and @taste == old @taste and @history == old @history
   claim if succeeds {
-    @locks.has(which)
+    every other: Trait {
+      @locks.has(other) == (other == which or (old @locks).has(other))
+    }
   } else {
     @locks == old @locks and @challenger == old @challenger
   }
@@ -83,6 +89,7 @@ pub fn Breeder.lock(edit self, which: Trait) {
 }
 
 pub fn Breeder.unlock(edit self, which: Trait) {
+  claim @favorite == old @favorite and @taste == old @taste and @history == old @history
   claim every other: Trait {
     @locks.has(other) == (other != which and (old @locks).has(other))
   }

@@ -82,6 +82,15 @@ test "a digit locks its trait and unlocks it, and the notice lasts until the nex
   expect player.press("3").contains("3 weight")
 }
 
+test "each digit stars its own heading, and no other" {
+  heading =
+    each("1*height 2*round 3*weight 4*serifs 5*width 6*bars 7*reach 8*slant 9*forms".words().list())
+  var player = Player.new()
+  screen = player.press(heading[..1])
+  expect screen.contains(heading) and screen.count("*") == 1
+  expect not player.press(heading[..1]).contains("*")
+}
+
 test "it says why the last trait can't be locked" {
   var player = Player.new()
   screen = player.press("123456789")
