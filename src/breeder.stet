@@ -42,6 +42,7 @@ pub type NothingToVary {}
 
 pub fn Breeder.new(seed: u64) -> Breeder {
   claim every which: Trait { not result.locks.has(which) }
+  claim result.taste.step() == 7
 
   var rng = random.new(seed)
   favorite = Alphabet.grow(genome.plain) catch _ { panic("the plain alphabet is legible") }
@@ -54,16 +55,19 @@ pub fn Breeder.new(seed: u64) -> Breeder {
 pub fn Breeder.pick(edit self, choice: Choice) {
   claim @favorite == if choice is :favorite { old @favorite } else { old @challenger }
   claim @taste.step() <= (old @taste).step()
+  claim @taste == (old @taste).settled(choice)
 
   @picks += 1
   @last_shown[@favorite.genome] = @picks
   @last_shown[@challenger.genome] = @picks
-  @taste.settle(choice)
+  @taste = @taste.settled(choice)
   @offer(if choice is :favorite { @favorite } else { @challenger })
 }
 
 // Goes back to large changes, for when the fine ones have stopped being interesting.
 pub fn Breeder.go_wild(edit self) {
+  claim @favorite == old @favorite and @taste.step() == 7
+
   @taste = Taste.new()
   @offer(@favorite)
 }

@@ -14,7 +14,11 @@ pub table Choice | certainty: Int {
   challenger     | 1
 }
 
-pub fn Taste.new() -> Taste { Taste { certainty: 0 } }
+pub fn Taste.new() -> Taste {
+  claim result.step() == 7
+
+  Taste { certainty: 0 }
+}
 
 // The most notches by which a variation should differ from the favorite.
 pub fn Taste.step(self) -> Int {
@@ -23,10 +27,19 @@ pub fn Taste.step(self) -> Int {
   wildest_step - @certainty / certainty_per_notch
 }
 
-pub fn Taste.settle(edit self, choice: Choice) {
-  claim @step() <= (old self).step()
+pub fn Taste.settled(self, choice: Choice) -> Taste {
+  claim @step() - 1 <= result.step() <= @step()
 
-  @certainty = min(@certainty + choice.certainty, max_certainty)
+  Taste { certainty: min(@certainty + choice.certainty, max_certainty) }
+}
+
+// The step falls by one for every two picks of A or four of B, down to 1. No mixture is slower.
+pub proof fn picks_lower_the_step(taste: Taste, picks: [Choice; 4]) {
+  spec finer = max(taste.step() - 1, 1)
+  spec after_four = taste.settled(picks[0]).settled(picks[1]).settled(picks[2]).settled(picks[3])
+  claim taste.settled(:favorite).settled(:favorite).step() == finer
+  claim if not picks.has(:favorite) { after_four.step() == finer }
+  claim after_four.step() <= finer
 }
 
 test "the step shrinks to one notch, and twice as fast when the favorite is kept" {
@@ -35,7 +48,7 @@ test "the step shrinks to one notch, and twice as fast when the favorite is kept
   var taste = Taste.new(), steps = ""
   for _ in 0..expected.size {
     steps.add_int(taste.step())
-    taste.settle(choice)
+    taste = taste.settled(choice)
   }
 
   expect steps == expected
