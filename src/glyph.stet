@@ -14,9 +14,41 @@ pub type Point = (Int, Int)
 
 pub data Glyph { rows: [[Bool; ink_width]; cell_height] }
 
+// The glyph has all of the drawing and nothing else, moved `shift` columns to the right.
+pub spec fn Glyph.is_whole(self, ink: [Point], shift: Int) -> Bool {
+  (every point in ink { @is_inked(point.0 + shift, baseline_row - point.1) })
+    and every row in 0..cell_height {
+      every column in 0..ink_width {
+        if @rows[row][column] {
+          any point in ink { point.0 + shift == column and baseline_row - point.1 == row }
+        }
+      }
+    }
+}
+
+// Claims read pixels by this, and not by `has_ink`, so that a slip there can't hide itself.
+pub spec fn Glyph.is_inked(self, column: Int, row: Int) -> Bool {
+  0 <= row < cell_height and 0 <= column < ink_width and @rows[row][column]
+}
+
+spec fn centering_shift(ink: [Point]) -> Int {
+  xs = ink.map(point => point.0)
+  (left, right) = (xs.min() else 0, xs.max() else 0)
+  (ink_width - (right - left + 1)) / 2 - left
+}
+
+spec fn is_small_enough(ink: [Point]) -> Bool {
+  every a in ink {
+    -3 <= a.1 <= 12 and every b in ink { a.0 - b.0 < 9 }
+  }
+}
+
 // Centers a drawing from side to side. Returns none if it's empty or too large, since cropping
 // could turn one character into another.
 pub fn Glyph.fit(ink: [Point]) -> Glyph? {
+  claim if result is some(fitted) { fitted.is_whole(ink, centering_shift(ink)) }
+  claim (result is not none) == (ink.size > 0 and is_small_enough(ink))
+
   xs = ink.map(point => point.0)
   left = try xs.min()
   right = try xs.max()
@@ -24,7 +56,9 @@ pub fn Glyph.fit(ink: [Point]) -> Glyph? {
   if spare < 0 { return none }
 
   var rows = [[false; ink_width]; cell_height]
-  for (x, y) in ink {
+  for done, (x, y) in ink {
+    invariant Glyph { rows }.is_whole(ink[..done], spare / 2 - left)
+
     row = baseline_row - y
     if not (0 <= row < cell_height) { return none }
     rows[row][x - left + spare / 2] = true

@@ -13,6 +13,15 @@ const corners = [(0, 0), (1, 1), (2, 2), (2, 3)]
 // A character that's too wide or clogged is condensed, and then has its serifs trimmed, as m and w
 // do in many fixed-width fonts. Returns none if it still can't be drawn clearly in the cell.
 pub fn draw(genome: Genome, char: Char) -> Glyph? {
+  // The glyph is one whole drawing of the character, since `Glyph.fit` never crops.
+  claim if result is some(drawn) {
+    any serifs in Serifs.all {
+      any span in spans_to_try(genome, char) { Glyph.fit(ink(genome, char, span, serifs)) == drawn }
+    }
+  }
+
+  claim if result is some(drawn) { not anatomy.is_clogged(char, drawn) }
+
   for serifs in reverse Serifs.all[..genome.get(:serifs) + 1] {
     for span in spans_to_try(genome, char) {
       fitted = Glyph.fit(ink(genome, char, span, serifs)) else continue
