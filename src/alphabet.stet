@@ -1,5 +1,5 @@
 // A whole alphabet that's fit to offer. `Alphabet.grow` is the only way to get one.
-import ./anatomy { contrast, silhouette }
+import ./anatomy { contrast, pixels_apart, silhouette }
 import ./genome { Genome }
 import ./glyph { Glyph, baseline_row, cell_height }
 import ./skeleton { characters }
@@ -17,9 +17,7 @@ pub type Alphabet { pub readonly genome: Genome, pub readonly glyphs: List<Glyph
   }
   // Any two are at least three pixels apart, even with one moved sideways.
   claim every i in 0..@glyphs.size {
-    every j in 0..i {
-      contrast(silhouette(@glyphs[j]), silhouette(@glyphs[i])) >= 3
-    }
+    every j in 0..i { are_apart(@glyphs[j], @glyphs[i]) }
   }
   // Every character has ink on the baseline, and only those with tails go below it.
   claim every i in 0..@glyphs.size { @glyphs[i].rows[baseline_row].has(true) }
@@ -27,6 +25,14 @@ pub type Alphabet { pub readonly genome: Genome, pub readonly glyphs: List<Glyph
     (characters[i] is 'g' | 'j' | 'p' | 'q' | 'y')
       or every row in baseline_row + 1..cell_height { not @glyphs[i].rows[row].has(true) }
   }
+
+spec fn are_apart(a: Glyph, b: Glyph) -> Bool {
+  claim if result { a != b } by {
+    prove if a == b { pixels_apart(a, b, 0) == 0 }
+  }
+
+  every shift in -2..=2 { pixels_apart(a, b, shift) >= 3 }
+}
 
 // Why a genome can't be offered.
 pub type Flaw = cramped(Char) | off_baseline(Char) | too_alike(Char, Char)
@@ -51,9 +57,15 @@ fn inspect(genome: Genome, take glyphs: List<Glyph>) -> Alphabet {
 
   silhouettes = glyphs.map(drawn => silhouette(drawn))
   for i, drawn in glyphs {
+    invariant every later in 0..i {
+      every j in 0..later { are_apart(glyphs[j], glyphs[later]) }
+    }
+
     char = characters[i]
     if not is_on_baseline(char, drawn) { fail Flaw.off_baseline(char) }
     for j in 0..i {
+      invariant every earlier in 0..j { are_apart(glyphs[earlier], glyphs[i]) }
+
       if contrast(silhouettes[j], silhouettes[i]) < min_contrast {
         fail Flaw.too_alike(characters[j], char)
       }

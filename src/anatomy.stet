@@ -46,41 +46,111 @@ pub fn stacked_strokes(drawn: Glyph) -> Int {
   most
 }
 
+// How many pixels differ, once `b` has been moved `shift` columns to the right. The columns go two
+// past each side, so ink that's moved out of the cell still counts.
+pub spec fn pixels_apart(a: Glyph, b: Glyph, shift: Int) -> Int {
+  opaque
+
+  claim if a == b and shift == 0 { result == 0 }
+
+  range_list(0, cell_height).sum(row => pixels_apart_in_row(a, b, shift, row))
+}
+
+spec fn pixels_apart_in_row(a: Glyph, b: Glyph, shift: Int, row: Int) -> Int {
+  range_list(-2, ink_width + 2)
+    .count(column => a.is_inked(column, row) != b.is_inked(column - shift, row))
+}
+
 // Each of a glyph's rows as bits. An alphabet has 630 pairs to compare, which is too slow to do a
 // pixel at a time.
-pub type Silhouette { rows: [u16; cell_height] }
+pub type Silhouette { rows: [u16; cell_height], pub readonly drawn: ProofOnly<Glyph> }
+  claim every row in 0..cell_height { is_packed(@rows[row], @drawn.rows[row]) }
+
+spec fn is_packed(bits: u16, pixels: [Bool]) -> Bool {
+  every column in 0..16 {
+    has_bit(bits, column) == (column < pixels.size and pixels[column])
+  }
+}
 
 pub fn silhouette(drawn: Glyph) -> Silhouette {
+  claim result.drawn == drawn
+
   var rows = [u16(0); cell_height]
-  for row, pixels in drawn.rows {
-    for column, is_ink in pixels {
-      if is_ink { rows[row] |= u16(1) << column }
-    }
+  for row, pixels in drawn.rows { rows[row] = packed(pixels) }
+  Silhouette { rows, drawn: proof_only(drawn) }
+}
+
+fn packed(pixels: [Bool; ink_width]) -> u16 {
+  claim is_packed(result, pixels)
+
+  var bits: u16 = 0
+  for column, is_ink in pixels {
+    invariant is_packed(bits, pixels[..column])
+
+    if is_ink { bits |= u16(1) << column }
   }
 
-  Silhouette { rows }
+  bits
 }
 
 // Counts the pixels that tell two glyphs apart. A reader doesn't notice that a character sits a
 // little to one side, so this takes their closest overlap.
 pub fn contrast(a: Silhouette, b: Silhouette) -> Int {
-  claim if a == b { result == 0 }
+  claim if a.drawn == b.drawn { result == 0 }
+  claim every shift in -2..=2 { result <= pixels_apart(a.drawn, b.drawn, shift) }
+  claim any shift in -2..=2 { result == pixels_apart(a.drawn, b.drawn, shift) }
 
-  var least = difference(a, b, 0)
-  for shift in [-2, -1, 1, 2] { least = min(least, difference(a, b, shift)) }
+  var least = difference(a, b, -2)
+  for shift in -1..3 {
+    invariant every tried in -2..shift { least <= pixels_apart(a.drawn, b.drawn, tried) }
+    invariant any tried in -2..shift { least == pixels_apart(a.drawn, b.drawn, tried) }
+
+    least = min(least, difference(a, b, shift))
+  }
+
   least
 }
 
-// Counts the pixels that differ, once `b` has been moved `shift` columns to the right.
 fn difference(a: Silhouette, b: Silhouette, shift: Int) -> Int {
-  // Only ever shifting bits up means that ink which leaves the cell still counts.
-  (a_shift, b_shift) = (max(-shift, 0), max(shift, 0))
+  require -2 <= shift <= 2
+  claim result == pixels_apart(a.drawn, b.drawn, shift)
+
   var count = 0
   for row in 0..cell_height {
-    count += ((Int(a.rows[row]) << a_shift) ^ (Int(b.rows[row]) << b_shift)).count_ones()
+    invariant count
+      == range_list(0, row).sum(done => pixels_apart_in_row(a.drawn, b.drawn, shift, done))
+
+    proof bits_are_pixels(a.rows[row], b.rows[row], a.drawn, b.drawn, shift, row)
+    count += differing_bits(a.rows[row], b.rows[row], shift)
   }
 
   count
+}
+
+fn differing_bits(a: u16, b: u16, shift: Int) -> Int {
+  require -2 <= shift <= 2
+  claim if a < 512 and b < 512 {
+    result == range_list(-2, ink_width + 2)
+      .count(column => has_bit(a, column) != has_bit(b, column - shift))
+  } by {
+    cases shift
+  }
+
+  // Only ever shifting bits up means that ink which leaves the cell still counts.
+  ((Int(a) << max(-shift, 0)) ^ (Int(b) << max(shift, 0))).count_ones()
+}
+
+proof fn bits_are_pixels(x: u16, y: u16, a: Glyph, b: Glyph, shift: Int, row: Int) {
+  require -2 <= shift <= 2,
+    0 <= row < cell_height,
+    is_packed(x, a.rows[row]),
+    is_packed(y, b.rows[row])
+  claim differing_bits(x, y, shift) == pixels_apart_in_row(a, b, shift, row)
+
+  prove x < 512
+  prove y < 512
+  prove every column in -4..13 { has_bit(x, column) == a.is_inked(column, row) }
+  prove every column in -4..13 { has_bit(y, column) == b.is_inked(column, row) }
 }
 
 // Heavy strokes can fill a counter or run together, and serifs can close a gap that should be open.
