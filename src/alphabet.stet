@@ -11,6 +11,9 @@ const min_contrast = 3
 // `glyphs` is in the order of `characters`.
 pub type Alphabet { pub readonly genome: Genome, pub readonly glyphs: List<Glyph> }
   claim @glyphs.size == characters.size
+  // Its traits decide its pixels.
+  claim @genome.is_on_scale()
+  claim every i in 0..@glyphs.size { typeface.draw(@genome, characters[i]) == @glyphs[i] }
   // No two characters are drawn identically.
   claim every i in 0..@glyphs.size {
     every j in 0..i { @glyphs[i] != @glyphs[j] }
@@ -25,6 +28,11 @@ pub type Alphabet { pub readonly genome: Genome, pub readonly glyphs: List<Glyph
     (characters[i] is 'g' | 'j' | 'p' | 'q' | 'y')
       or every row in baseline_row + 1..cell_height { not @glyphs[i].rows[row].has(true) }
   }
+  claim every i in 0..@glyphs.size {
+    if characters[i] is 'g' | 'j' | 'p' | 'q' | 'y' {
+      any row in baseline_row + 1..cell_height { @glyphs[i].rows[row].has(true) }
+    }
+  }
 
 spec fn are_apart(a: Glyph, b: Glyph) -> Bool {
   claim if result { a != b } by {
@@ -38,22 +46,35 @@ spec fn are_apart(a: Glyph, b: Glyph) -> Bool {
 pub type Flaw = cramped(Char) | off_baseline(Char) | too_alike(Char, Char)
 
 pub fn Alphabet.grow(genome: Genome) -> Alphabet {
+  proved require genome.is_on_scale()
   claim if succeeds { result.genome == genome }
 
+  // It refuses nothing that keeps the rules above. So a claim about every Alphabet is about exactly
+  // those that can be grown.
+  claim every font: Alphabet {
+    if font.genome == genome { succeeds and result == font }
+  }
+
   var glyphs = List<Glyph>()
-  for char in characters {
+  for done, char in characters {
+    invariant glyphs.size == done
+    invariant every i in 0..done { typeface.draw(genome, characters[i]) == glyphs[i] }
+
     glyphs.push(typeface.draw(genome, char) else fail Flaw.cramped(char))
   }
 
-  inspect(genome, glyphs)
+  inspect(glyphs)
+  Alphabet { genome, glyphs }
 }
 
 // Returns none for a character that isn't in the alphabet, such as a space.
 pub fn Alphabet.glyph(self, char: Char) -> Glyph? { @glyphs[try characters.find(char)] }
 
-fn inspect(genome: Genome, take glyphs: List<Glyph>) -> Alphabet {
+fn inspect(glyphs: [Glyph]) {
   require glyphs.size == characters.size
-  claim if succeeds { result.genome == genome }
+  claim succeeds == every i in 0..glyphs.size {
+    is_on_baseline(characters[i], glyphs[i]) and every j in 0..i { are_apart(glyphs[j], glyphs[i]) }
+  }
 
   silhouettes = glyphs.map(drawn => silhouette(drawn))
   for i, drawn in glyphs {
@@ -71,8 +92,6 @@ fn inspect(genome: Genome, take glyphs: List<Glyph>) -> Alphabet {
       }
     }
   }
-
-  Alphabet { genome, glyphs }
 }
 
 fn has_tail(char: Char) -> Bool { char is 'g' | 'j' | 'p' | 'q' | 'y' }

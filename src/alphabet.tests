@@ -3,11 +3,11 @@ import ./genome { Locks, Trait, plain }
 import ./grids as saved
 import ./helpers { close_pairs }
 
-fn with_glyph(char: Char, replacement: Glyph) -> Alphabet {
+fn inspect_with(char: Char, replacement: Glyph) {
   var glyphs = Alphabet.grow(plain).glyphs
   position = characters.find(char) else panic("{char} isn't in the alphabet")
   glyphs[position] = replacement
-  inspect(plain, glyphs)
+  inspect(glyphs)
 }
 
 fn plain_glyph(char: Char) -> Glyph { typeface.draw(plain, char) else panic("it doesn't fit") }
@@ -19,16 +19,16 @@ test "the plain alphabet has every letter and digit, and nothing else" {
 }
 
 test "twins are refused, even if they aren't look-alikes" {
-  expect with_glyph('x', plain_glyph('m')) fails :too_alike('m', 'x')
+  expect inspect_with('x', plain_glyph('m')) fails :too_alike('m', 'x')
 }
 
 test "look-alikes need three pixels between them" {
   var one = plain_glyph('l')
   one.rows[0][0] = true
   one.rows[0][1] = true
-  expect with_glyph('1', one) fails :too_alike('l', '1')
+  expect inspect_with('1', one) fails :too_alike('l', '1')
   one.rows[0][2] = true
-  expect with_glyph('1', one).glyph('1') == one
+  expect inspect_with('1', one) succeeds
 }
 
 test "any two characters need three pixels between them, even if one is off to the side" {
@@ -43,17 +43,17 @@ test "any two characters need three pixels between them, even if one is off to t
   char = each("abcdefhikmnorstuvwxz0123456789".char_list())
   near.rows[0][3] = true
   near.rows[0][4] = true
-  expect with_glyph(char, near) fails :too_alike(_, _)
+  expect inspect_with(char, near) fails :too_alike(_, _)
   near.rows[0][5] = true
-  expect with_glyph(char, near).glyph(char) == near
+  expect inspect_with(char, near) succeeds
 }
 
 test "a character that floats, sinks or has lost its tail is refused" {
   var floating = plain_glyph('n'), sinking = plain_glyph('n')
   floating.rows[12] = [false; 9]
   sinking.rows[13][1] = true
-  expect with_glyph('n', each(floating, sinking)) fails :off_baseline('n')
-  expect with_glyph('p', plain_glyph('z')) fails :off_baseline('p')
+  expect inspect_with('n', each(floating, sinking)) fails :off_baseline('n')
+  expect inspect_with('p', plain_glyph('z')) fails :off_baseline('p')
 }
 
 test "every alphabet that can be offered keeps the rules, and every setting is in plenty of them" {

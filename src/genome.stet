@@ -23,6 +23,11 @@ pub const plain = Genome { settings: [1, 1, 0, 0, 1, 0, 1, 0, 0] }
 
 pub fn Genome.get(self, which: Trait) -> Size { @settings[Int(which)] }
 
+// Each setting is one that its trait has.
+pub spec fn Genome.is_on_scale(self) -> Bool {
+  every i in 0..trait_count { @settings[i] < Trait.all[i].labels.size }
+}
+
 pub fn Genome.label(self, which: Trait) -> Text { which.labels[@get(which)] }
 
 pub fn Genome.changed(self, which: Trait, setting: Size) -> Genome {
@@ -52,15 +57,55 @@ pub spec fn Locks.allow(self, from: Genome, to: Genome) -> Bool {
 
 // Lists every genome that shares this one's locked traits, including itself.
 pub fn Genome.variations(self, locks: Locks) -> List<Genome> {
+  proved require @is_on_scale()
   claim every variation in result { locks.allow(self, variation) }
+  claim every variation in result { variation.is_on_scale() }
+  claim every other: Genome {
+    if other.is_on_scale() and locks.allow(self, other) { result.has(other) }
+  }
 
   var found: List<Genome> = [self]
-  for which in Trait.all {
-    if locks.has(which) { continue }
-    found = found.flat_map(genome => {
-      List.filled_by(which.labels.size, setting => genome.changed(which, setting))
-    })
+  for done, which in Trait.all {
+    invariant every variation in found { locks.allow(self, variation) }
+    invariant every variation in found { variation.is_on_scale() }
+    invariant every other: Genome {
+      if @differs_only_before(other, done, locks) { found.has(other) }
+    }
+
+    spec before = found
+    if not locks.has(which) { found = with_each_setting(found, which) }
+    prove every other: Genome {
+      if @differs_only_before(other, done + 1, locks) { found.has(other) }
+    } by {
+      spec parent = other.changed(which, @get(which))
+      prove @differs_only_before(parent, done, locks)
+      prove before.has(parent)
+      prove parent.changed(which, other.get(which)) == other
+      prove if locks.has(which) { parent == other }
+    }
   }
 
   found
+}
+
+spec fn Genome.differs_only_before(self, other: Genome, end: Int, locks: Locks) -> Bool {
+  every i in 0..trait_count {
+    other.settings[i] == @settings[i]
+      or (i < end and not locks.is_locked[i] and other.settings[i] < Trait.all[i].labels.size)
+  }
+}
+
+fn with_each_setting(genomes: [Genome], which: Trait) -> List<Genome> {
+  claim every found in result {
+    found.get(which) < which.labels.size
+      and any genome in genomes { found == genome.changed(which, found.get(which)) }
+  }
+
+  claim every genome in genomes {
+    every setting in 0..which.labels.size { result.has(genome.changed(which, setting)) }
+  }
+
+  genomes.flat_map(genome => {
+    List.filled_by(which.labels.size, setting => genome.changed(which, setting))
+  })
 }

@@ -42,6 +42,7 @@ pub fn nearest(target: Genome, favorite: Alphabet, locks: Locks) -> Alphabet {
 
 // Grows the first candidate that's legible and looks different from `other`.
 pub fn first_unlike(candidates: [Genome], other: Alphabet) -> Alphabet? {
+  proved require every candidate in candidates { candidate.is_on_scale() }
   claim if result is some(found) {
     found.glyphs != other.glyphs and candidates.has(found.genome)
   }
