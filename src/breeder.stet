@@ -2,7 +2,7 @@
 import random { Rng }
 import ./alphabet { Alphabet }
 import ./genome { Genome, Locks, Trait, trait_count }
-import ./search
+import ./search { is_variation, surely }
 import ./taste { Choice, Taste }
 
 // A favorite, and how settled her taste was when it became one.
@@ -40,14 +40,24 @@ pub type Breeder {
 
 pub type NothingToVary {}
 
+// The build grows these, so it would fail if a session had nothing to start from.
+const plain_alphabet: Alphabet = Alphabet.grow(genome.plain) catch _ { panic("it's illegible") }
+
+const bold_alphabet: Alphabet = Alphabet.grow(genome.plain.changed(:weight, 1)) catch _ {
+  panic("it's illegible")
+}
+
+const is_bold_different: Bool = bold_alphabet.glyphs != plain_alphabet.glyphs
+
 pub fn Breeder.new(seed: u64) -> Breeder {
   claim every which: Trait { not result.locks.has(which) }
   claim result.taste.step() == 7
 
   var rng = random.new(seed)
-  favorite = Alphabet.grow(genome.plain) catch _ { panic("the plain alphabet is legible") }
-  challenger = search.challenger(favorite, Locks {}, taste.wildest_step, Map(), edit rng)
-    else panic("the plain alphabet has variations")
+  favorite = plain_alphabet
+  prove is_bold_different
+  prove is_variation(bold_alphabet, favorite, Locks {})
+  challenger = surely(search.challenger(favorite, Locks {}, taste.wildest_step, Map(), edit rng))
   first = Generation { genome: favorite.genome, taste: Taste.new() }
   Breeder { favorite, challenger, taste: first.taste, history: [first], last_shown: Map(), rng }
 }
@@ -82,6 +92,11 @@ pub fn Breeder.lock(edit self, which: Trait) {
     }
   } else {
     @locks == old @locks and @challenger == old @challenger
+  }
+
+  // It's only refused if it would leave nothing to vary.
+  claim every other: Alphabet {
+    if is_variation(other, @favorite, (old @locks).changed(which, true)) { succeeds }
   }
 
   locks = @locks.changed(which, true)
@@ -120,9 +135,9 @@ pub fn Breeder.go_back(edit self, index: Size) {
 fn Breeder.offer(edit self, take favorite: Alphabet) {
   proved require @locks.allow(@favorite.genome, favorite.genome)
 
-  // The search covers both of the last pair. They differ, so they can't both look like this one.
-  @challenger = search.challenger(favorite, @locks, @taste.step(), @last_shown, edit @rng)
-    else panic("one of the last pair would do")
+  // The last pair differ, so they can't both look like this one.
+  prove is_variation(@favorite, favorite, @locks) or is_variation(@challenger, favorite, @locks)
+  @challenger = surely(search.challenger(favorite, @locks, @taste.step(), @last_shown, edit @rng))
   if favorite.genome != @favorite.genome {
     @history.push(Generation { genome: favorite.genome, taste: @taste })
   }

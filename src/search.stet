@@ -4,6 +4,11 @@ import random { Rng }
 import ./alphabet { Alphabet }
 import ./genome { Genome, Locks }
 
+// It could be offered beside this favorite.
+pub spec fn is_variation(font: Alphabet, favorite: Alphabet, locks: Locks) -> Bool {
+  font.glyphs != favorite.glyphs and locks.allow(favorite.genome, font.genome)
+}
+
 // Finds an alphabet that looks different from the favorite. It's within `step` notches if any is,
 // and otherwise as near as can be. Of those, it has gone unseen longest, then changes most.
 pub fn challenger(
@@ -15,6 +20,9 @@ pub fn challenger(
 ) -> Alphabet? {
   claim if result is some(found) { found.glyphs != favorite.glyphs }
   claim if result is some(found) { locks.allow(favorite.genome, found.genome) }
+  claim every other: Alphabet {
+    if is_variation(other, favorite, locks) { result is not none }
+  }
 
   var candidates = favorite.genome.variations(locks)
   rng.shuffle(edit candidates)
@@ -47,10 +55,27 @@ pub fn first_unlike(candidates: [Genome], other: Alphabet) -> Alphabet? {
     found.glyphs != other.glyphs and candidates.has(found.genome)
   }
 
-  for candidate in candidates {
+  claim every font: Alphabet {
+    if font.glyphs != other.glyphs and candidates.has(font.genome) { result is not none }
+  }
+
+  for done, candidate in candidates {
+    invariant every font: Alphabet {
+      every i in 0..done {
+        if candidates[i] == font.genome { font.glyphs == other.glyphs }
+      }
+    }
+
     grown = Alphabet.grow(candidate) catch alphabet.Flaw(_) { continue }
     if grown.glyphs != other.glyphs { return grown }
   }
 
   none
+}
+
+// Takes the result of a search that the caller has proved can't come up empty.
+pub fn surely(take found: Alphabet?) -> Alphabet {
+  proved require found is not none
+
+  found else never
 }
