@@ -20,6 +20,7 @@ None.
   of A or four of B, down to 1. It's exceeded only if nothing legible is that near.
 - Within that limit, every legible variation comes up for a pick before any comes round again.
 - Locking a trait gives B that setting too. B is replaced if it would then be illegible, or just like A.
+- Unlocking keeps B, unless it's beyond the limit on change. Then B is chosen again.
 - A lock holds a trait's setting, and not its pixels. A crowded character, such as a bold m, may be
   condensed, thinned, left upright or have its serifs trimmed.
 - Going back adds the ancestor as a new generation, and restores how fine the changes were then. If

@@ -114,6 +114,9 @@ pub fn Breeder.unlock(edit self, which: Trait) {
   }
 
   @locks = @locks.changed(which, false)
+
+  // If the locks had left nothing legible within the step, there may be something now.
+  if @challenger.genome.distance(@favorite.genome) > @taste.step() { @offer(@favorite) }
 }
 
 // Returns an ancestor as it would come back, with the traits that are locked now.

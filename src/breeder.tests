@@ -99,6 +99,28 @@ test "a lock is refused if the only variation left has characters that are too c
   expect breeder.changed_pixels() > 0
 }
 
+test "unlocking keeps a challenger that's within the limit" {
+  var breeder = after_keeping(each(0, 12))
+  breeder.lock(:weight)
+  before = breeder.challenger
+  breeder.unlock(:weight)
+  expect breeder.challenger == before
+}
+
+test "unlocking replaces a challenger that the locks had pushed beyond the limit" {
+  low = genome.plain.changed(:height, 0).changed(:weight, 1).changed(:slant, 1)
+  expect Alphabet.grow(low.changed(:height, 1)) fails _
+  var breeder = after_keeping(12)
+  breeder.offer(Alphabet.grow(low))
+  for which in Trait.all {
+    if which is not :height { breeder.lock(which) }
+  }
+
+  expect breeder.taste.step() == 1 and breeder.gap() == 2
+  breeder.unlock(:round)
+  expect breeder.gap() == 1 and breeder.favorite.genome == low
+}
+
 test "going back restores an ancestor and its step, and can itself be undone" {
   var breeder = Breeder.new(1)
   for _ in 0..8 { breeder.pick(:challenger) }
