@@ -2,7 +2,7 @@
 import random { Rng }
 import ./alphabet { Alphabet }
 import ./genome { Genome, Locks, Trait, trait_count }
-import ./search { is_variation, surely }
+import ./search { is_near_enough, is_variation, surely }
 import ./taste { Choice, Taste }
 
 // A favorite, and how settled her taste was when it became one.
@@ -22,6 +22,8 @@ pub type Breeder {
 }
   // The two alphabets differ in their pixels, and not just in their traits.
   claim @favorite.glyphs != @challenger.glyphs
+  // The challenger only strays beyond the step if nothing legible is that near.
+  claim is_near_enough(@challenger, @favorite, @locks, @taste.step())
   // They agree on each locked trait, and no action changes a trait that was locked when it began.
   claim @locks.allow(@favorite.genome, @challenger.genome)
   claim every method { (old @locks).allow((old @favorite).genome, @favorite.genome) }
@@ -70,16 +72,14 @@ pub fn Breeder.pick(edit self, choice: Choice) {
   @picks += 1
   @last_shown[@favorite.genome] = @picks
   @last_shown[@challenger.genome] = @picks
-  @taste = @taste.settled(choice)
-  @offer(if choice is :favorite { @favorite } else { @challenger })
+  @offer(if choice is :favorite { @favorite } else { @challenger }, @taste.settled(choice))
 }
 
 // Goes back to large changes, for when the fine ones have stopped being interesting.
 pub fn Breeder.go_wild(edit self) {
   claim @favorite == old @favorite and @taste.step() == 7
 
-  @taste = Taste.new()
-  @offer(@favorite)
+  @offer(@favorite, Taste.new())
 }
 
 // Locks a trait at the favorite's setting. The challenger takes that setting too, and is replaced
@@ -101,6 +101,7 @@ pub fn Breeder.lock(edit self, which: Trait) {
 
   locks = @locks.changed(which, true)
   adjusted = @challenger.genome.changed(which, @favorite.genome.get(which))
+  proof genome.sharing_a_setting_is_no_further(@challenger.genome, @favorite.genome, which)
   @challenger = search.first_unlike([adjusted], @favorite)
     else search.challenger(@favorite, locks, @taste.step(), @last_shown, edit @rng)
     else fail NothingToVary {}
@@ -116,7 +117,11 @@ pub fn Breeder.unlock(edit self, which: Trait) {
   @locks = @locks.changed(which, false)
 
   // If the locks had left nothing legible within the step, there may be something now.
-  if @challenger.genome.distance(@favorite.genome) > @taste.step() { @offer(@favorite) }
+  if @challenger.genome.distance(@favorite.genome) > @taste.step() {
+    prove is_variation(@challenger, @favorite, @locks)
+    @challenger =
+      surely(search.challenger(@favorite, @locks, @taste.step(), @last_shown, edit @rng))
+  }
 }
 
 // Returns an ancestor as it would come back, with the traits that are locked now.
@@ -130,20 +135,20 @@ pub fn Breeder.revived(self, index: Size) -> Alphabet {
 pub fn Breeder.go_back(edit self, index: Size) {
   require index < @history.size
 
-  @taste = @history[index].taste
-  @offer(@revived(index))
+  @offer(@revived(index), @history[index].taste)
 }
 
 // Pairs a favorite with a new challenger.
-fn Breeder.offer(edit self, take favorite: Alphabet) {
+fn Breeder.offer(edit self, take favorite: Alphabet, taste: Taste) {
   proved require @locks.allow(@favorite.genome, favorite.genome)
 
   // The last pair differ, so they can't both look like this one.
   prove is_variation(@favorite, favorite, @locks) or is_variation(@challenger, favorite, @locks)
-  @challenger = surely(search.challenger(favorite, @locks, @taste.step(), @last_shown, edit @rng))
+  @challenger = surely(search.challenger(favorite, @locks, taste.step(), @last_shown, edit @rng))
   if favorite.genome != @favorite.genome {
-    @history.push(Generation { genome: favorite.genome, taste: @taste })
+    @history.push(Generation { genome: favorite.genome, taste })
   }
 
   @favorite = favorite
+  @taste = taste
 }

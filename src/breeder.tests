@@ -4,6 +4,8 @@ fn after_keeping(count: Int) -> Breeder {
   breeder
 }
 
+fn Breeder.adopt(edit self, traits: Genome) { @offer(Alphabet.grow(traits), @taste) }
+
 fn Breeder.gap(self) -> Int { @favorite.genome.distance(@challenger.genome) }
 
 fn Breeder.changed_pixels(self) -> Int {
@@ -89,7 +91,7 @@ test "a lock is refused if the only variation left has characters that are too c
   black = genome.plain.changed(:round, 0).changed(:weight, 2).changed(:height, 2).changed(:slant, 1)
   expect Alphabet.grow(black) fails :too_alike('b', 'h')
   var breeder = Breeder.new(1)
-  breeder.offer(Alphabet.grow(black.changed(:bars, 1)))
+  breeder.adopt(black.changed(:bars, 1))
   for which in Trait.all {
     if which is not :bars | :reach { breeder.lock(which) }
   }
@@ -111,7 +113,7 @@ test "unlocking replaces a challenger that the locks had pushed beyond the limit
   low = genome.plain.changed(:height, 0).changed(:weight, 1).changed(:slant, 1)
   expect Alphabet.grow(low.changed(:height, 1)) fails _
   var breeder = after_keeping(12)
-  breeder.offer(Alphabet.grow(low))
+  breeder.adopt(low)
   for which in Trait.all {
     if which is not :height { breeder.lock(which) }
   }
@@ -142,8 +144,8 @@ test "an ancestor comes back with the traits that are locked now" {
 test "if a lock makes an ancestor illegible, its nearest legible relative comes back" {
   low = genome.plain.changed(:height, 0)
   var breeder = Breeder.new(1)
-  breeder.offer(Alphabet.grow(low))
-  breeder.offer(Alphabet.grow(genome.plain.changed(:height, 3).changed(:bars, 1)))
+  breeder.adopt(low)
+  breeder.adopt(genome.plain.changed(:height, 3).changed(:bars, 1))
   breeder.lock(:bars)
   breeder.go_back(1)
   expect breeder.favorite.genome == low.changed(:bars, 1).changed(:height, 1)

@@ -36,8 +36,22 @@ pub fn Genome.changed(self, which: Trait, setting: Size) -> Genome {
   Genome { settings }
 }
 
-// Counts the notches between two genomes. A notch is one step along one trait's scale.
+// A notch is one step along one trait's scale.
+pub spec fn notches(a: Genome, b: Genome) -> Int {
+  opaque
+
+  claim result >= 0 and (result == 0) == (a == b)
+
+  range_list(0, trait_count).sum(i => (a.settings[i] - b.settings[i]).abs())
+}
+
+pub proof fn sharing_a_setting_is_no_further(a: Genome, b: Genome, which: Trait) {
+  claim notches(a.changed(which, b.get(which)), b) <= notches(a, b)
+}
+
 pub fn Genome.distance(self, other: Genome) -> Int {
+  claim result == notches(self, other)
+
   Trait.all.sum(which => (@get(which) - other.get(which)).abs())
 }
 

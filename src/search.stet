@@ -2,11 +2,20 @@
 // empty if there's nothing to find.
 import random { Rng }
 import ./alphabet { Alphabet }
-import ./genome { Genome, Locks }
+import ./genome { Genome, Locks, notches }
 
 // It could be offered beside this favorite.
 pub spec fn is_variation(font: Alphabet, favorite: Alphabet, locks: Locks) -> Bool {
   font.glyphs != favorite.glyphs and locks.allow(favorite.genome, font.genome)
+}
+
+// It's within `step` notches of the favorite, or else no variation is nearer.
+pub spec fn is_near_enough(font: Alphabet, favorite: Alphabet, locks: Locks, step: Int) -> Bool {
+  every other: Alphabet {
+    if is_variation(other, favorite, locks) {
+      notches(font.genome, favorite.genome) <= max(step, notches(other.genome, favorite.genome))
+    }
+  }
 }
 
 // Finds an alphabet that looks different from the favorite. It's within `step` notches if any is,
@@ -20,6 +29,7 @@ pub fn challenger(
 ) -> Alphabet? {
   claim if result is some(found) { found.glyphs != favorite.glyphs }
   claim if result is some(found) { locks.allow(favorite.genome, found.genome) }
+  claim if result is some(found) { is_near_enough(found, favorite, locks, step) }
   claim every other: Alphabet {
     if is_variation(other, favorite, locks) { result is not none }
   }
@@ -30,6 +40,16 @@ pub fn challenger(
     distance = candidate.distance(favorite.genome)
     (max(distance, step), last_shown.get(candidate) else 0, -distance)
   })
+
+  prove every i in 0..candidates.size {
+    every j in 0..i + 1 {
+      notches(candidates[j], favorite.genome) <= max(step, notches(candidates[i], favorite.genome))
+    }
+  }
+
+  prove every other: Alphabet {
+    if is_variation(other, favorite, locks) { candidates.has(other.genome) }
+  }
 
   first_unlike(candidates, favorite)
 }
@@ -57,6 +77,16 @@ pub fn first_unlike(candidates: [Genome], other: Alphabet) -> Alphabet? {
 
   claim every font: Alphabet {
     if font.glyphs != other.glyphs and candidates.has(font.genome) { result is not none }
+  }
+
+  claim if result is some(found) {
+    every font: Alphabet {
+      every i, candidate in candidates {
+        if candidate == font.genome and font.glyphs != other.glyphs {
+          any j in 0..i + 1 { candidates[j] == found.genome }
+        }
+      }
+    }
   }
 
   for done, candidate in candidates {
