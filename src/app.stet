@@ -40,6 +40,10 @@ pub fn App.toggle_lock(edit self, which: Trait) {
 pub fn App.open_history(edit self) { @browsing = max(@breeder.history.size - 2, 0) }
 
 pub fn App.go_back(edit self, index: Size) {
+  require index < @breeder.history.size
+  claim @breeder.favorite == (old @breeder).revived(index)
+  claim @breeder.taste == (old @breeder).history[index].taste
+
   @breeder.go_back(index)
   @browsing = none
   @notice = "Went back to generation {index + 1}."

@@ -1,7 +1,7 @@
 // The two alphabets on offer, and what the designer can do with them.
 import random { Rng }
 import ./alphabet { Alphabet }
-import ./genome { Genome, Locks, Trait, trait_count }
+import ./genome { Genome, Locks, Trait, notches, trait_count }
 import ./search { is_near_enough, is_variation, surely }
 import ./taste { Choice, Taste }
 
@@ -38,6 +38,14 @@ pub type Breeder {
   claim every method {
     @history.size >= (old @history).size
       and every i in 0..(old @history).size { @history[i] == (old @history)[i] }
+  }
+  // Each new favorite adds one generation, which has the taste of that moment.
+  claim every method {
+    if @favorite.genome == (old @favorite).genome {
+      @history == old @history
+    } else {
+      @history == old @history + [Generation { genome: @favorite.genome, taste: @taste }]
+    }
   }
 
 pub type NothingToVary {}
@@ -127,6 +135,20 @@ pub fn Breeder.unlock(edit self, which: Trait) {
 // Returns an ancestor as it would come back, with the traits that are locked now.
 pub fn Breeder.revived(self, index: Size) -> Alphabet {
   require index < @history.size
+  spec target = @history[index].genome
+
+  // Unless a lock is in the way, it's the very alphabet that had those traits.
+  claim every ancestor: Alphabet {
+    if ancestor.genome == target and @locks.allow(@favorite.genome, target) { result == ancestor }
+  }
+
+  // Otherwise it's as near as the locks allow.
+  claim @locks.allow(@favorite.genome, result.genome)
+  claim every other: Alphabet {
+    if @locks.allow(@favorite.genome, other.genome) {
+      notches(result.genome, target) <= notches(other.genome, target)
+    }
+  }
 
   search.nearest(@history[index].genome, @favorite, @locks)
 }
@@ -134,6 +156,7 @@ pub fn Breeder.revived(self, index: Size) -> Alphabet {
 // The ancestor returns as a new generation, so she can still get back to those that came after it.
 pub fn Breeder.go_back(edit self, index: Size) {
   require index < @history.size
+  claim @favorite == (old self).revived(index) and @taste == (old @history)[index].taste
 
   @offer(@revived(index), @history[index].taste)
 }
@@ -141,6 +164,7 @@ pub fn Breeder.go_back(edit self, index: Size) {
 // Pairs a favorite with a new challenger.
 fn Breeder.offer(edit self, take favorite: Alphabet, taste: Taste) {
   proved require @locks.allow(@favorite.genome, favorite.genome)
+  claim @favorite == favorite and @taste == taste
 
   // The last pair differ, so they can't both look like this one.
   prove is_variation(@favorite, favorite, @locks) or is_variation(@challenger, favorite, @locks)

@@ -51,6 +51,8 @@ pub proof fn sharing_a_setting_is_no_further(a: Genome, b: Genome, which: Trait)
 
 pub fn Genome.distance(self, other: Genome) -> Int {
   claim result == notches(self, other)
+  claim never panics
+  claim terminates
 
   Trait.all.sum(which => (@get(which) - other.get(which)).abs())
 }

@@ -58,14 +58,54 @@ pub fn challenger(
 // locked traits.
 pub fn nearest(target: Genome, favorite: Alphabet, locks: Locks) -> Alphabet {
   claim locks.allow(favorite.genome, result.genome)
+  claim every other: Alphabet {
+    if locks.allow(favorite.genome, other.genome) {
+      notches(result.genome, target) <= notches(other.genome, target)
+    }
+  }
 
   var candidates = favorite.genome.variations(locks)
   candidates.sort_by_int(candidate => candidate.distance(target))
-  for candidate in candidates {
+  prove every candidate in candidates { candidate.distance(target) returns _ }
+  prove every other: Alphabet {
+    if locks.allow(favorite.genome, other.genome) { candidates.has(other.genome) }
+  }
+
+  prove every i in 0..candidates.size {
+    every j in 0..i + 1 {
+      notches(candidates[j], target) <= notches(candidates[i], target)
+    }
+  }
+
+  // If nothing else is legible, the favorite itself will do.
+  prove candidates.has(favorite.genome)
+  surely(first_legible(candidates))
+}
+
+fn first_legible(candidates: [Genome]) -> Alphabet? {
+  proved require every candidate in candidates { candidate.is_on_scale() }
+  claim if result is some(found) { candidates.has(found.genome) }
+  claim every font: Alphabet {
+    if candidates.has(font.genome) {
+      result is some(found) and is_no_later(found.genome, font.genome, candidates)
+    }
+  }
+
+  for done, candidate in candidates {
+    invariant every font: Alphabet { not candidates[..done].has(font.genome) }
+
     return Alphabet.grow(candidate) catch alphabet.Flaw(_) { continue }
   }
 
-  panic("the favorite itself would do")
+  none
+}
+
+spec fn is_no_later(a: Genome, b: Genome, candidates: [Genome]) -> Bool {
+  every i in 0..candidates.size {
+    if candidates[i] == b {
+      any j in 0..i + 1 { candidates[j] == a }
+    }
+  }
 }
 
 // Grows the first candidate that's legible and looks different from `other`.
@@ -76,16 +116,8 @@ pub fn first_unlike(candidates: [Genome], other: Alphabet) -> Alphabet? {
   }
 
   claim every font: Alphabet {
-    if font.glyphs != other.glyphs and candidates.has(font.genome) { result is not none }
-  }
-
-  claim if result is some(found) {
-    every font: Alphabet {
-      every i, candidate in candidates {
-        if candidate == font.genome and font.glyphs != other.glyphs {
-          any j in 0..i + 1 { candidates[j] == found.genome }
-        }
-      }
+    if font.glyphs != other.glyphs and candidates.has(font.genome) {
+      result is some(found) and is_no_later(found.genome, font.genome, candidates)
     }
   }
 
