@@ -50,6 +50,12 @@ pub fn App.go_back(edit self, index: Size) {
 }
 
 pub fn App.save(edit self) {
+  // It's A that's saved, and it only counts as saved once the file has been written.
+  claim before grids.save(font) { font == (old @breeder).favorite }
+  claim every traits in @saved {
+    (old @saved).has(traits) or (traits == @breeder.favorite.genome and grids.save returned _)
+  }
+
   name = grids.save(@breeder.favorite) catch e {
     @notice = "Not saved: {e}"
     return

@@ -84,14 +84,27 @@ pub fn Glyph.difference(self, other: Glyph) -> Int {
   count
 }
 
-// Returns a line for each row of the cell, with # for ink and . for paper.
-pub fn Glyph.grid(self) -> List<Text> {
-  List.filled_by(cell_height, row => {
-    var line = ""
-    for column in 0..cell_width {
-      line.push(if @has_ink(column, row) { '#' } else { '.' })
-    }
+// One row of the cell, with # for ink and . for paper.
+pub spec fn Glyph.grid_row(self, row: Int) -> [u8] {
+  range_list(0, 10).map(column => if @is_inked(column, row) { u8('#') } else { u8('.') })
+}
 
-    line
-  })
+// Returns a line for each row of the cell.
+pub fn Glyph.grid(self) -> List<Text> {
+  claim result.size == 16 and every row in 0..16 { result[row].bytes == @grid_row(row) }
+
+  List.filled_by(cell_height, row => @grid_line(row))
+}
+
+fn Glyph.grid_line(self, row: Int) -> Text {
+  claim result.bytes == @grid_row(row)
+
+  var line = ""
+  for column in 0..cell_width {
+    invariant line.bytes == @grid_row(row)[..column]
+
+    line.push(if @has_ink(column, row) { '#' } else { '.' })
+  }
+
+  line
 }

@@ -15,3 +15,20 @@ test "the file has a header, and then each character's name and pixels" {
     }
   }
 }
+
+test "the header lists the cell, and this alphabet's setting of every trait" {
+  font = Alphabet.grow(plain.changed(:height, 2).changed(:serifs, 1).changed(:forms, 2))
+  expect header(font).lines() == [
+    "cell: 10 x 16",
+    "baseline: under row 13",
+    "height: tall",
+    "round: soft",
+    "weight: light",
+    "serifs: spurs",
+    "width: normal",
+    "bars: thin",
+    "reach: medium",
+    "slant: upright",
+    "forms: script",
+  ]
+}
