@@ -26,6 +26,50 @@ fn specimens(screen: Str) -> (Text, Text) {
   (lines[a + 1..b].join("\n"), lines[b + 1..2 * b - a].join("\n"))
 }
 
+// Reads the cell with this top left corner back from the screen, as a grid of # and . pixels.
+fn cell_at(screen: Str, left: Int, top: Int) -> List<Text> {
+  screen.lines()[top..top + 8].flat_map(line => {
+    blocks = (line + " ".repeat(left + 10)).char_list()
+    ["▀█", "▄█"].map(inked => {
+      blocks[left..left + 10]
+        .map(block => if inked.contains("{block}") { "#" } else { "." })
+        .join("")
+    })
+  })
+}
+
+fn grid_of(font: Alphabet, char: Char) -> List<Text> {
+  if char == ' ' { return List.filled(16, ".".repeat(10)) }
+  (font.glyph(char) else panic("{char} isn't in the alphabet")).grid()
+}
+
+fn row_under(screen: Str, title: Str) -> Int {
+  1 + (screen.lines().find_where(line => line.starts_with(title)) else panic("{title} is missing"))
+}
+
+fn expect_sample(screen: Str, top: Int, font: Alphabet, lines: [Text]) {
+  for row, line in lines {
+    for i, char in line.char_list() {
+      expect cell_at(screen, 10 * i, top + 8 * row) == grid_of(font, char)
+    }
+  }
+}
+
+test "each specimen reads back as its own alphabet's pixels, with the changed character whole" {
+  (columns, rows, line_count) = each((20, 23, 1), (39, 24, 1), (80, 24, 1), (133, 41, 2))
+  var player = Player.new(each(1, 7), (columns, rows))
+  for key in "bbab a bw".char_list() {
+    screen = player.press("{key}")
+    (a, b) = (player.state.breeder.favorite, player.state.breeder.challenger)
+    cells = columns / 10 - 1
+    for (title, font) in [("─ A", a), ("─ B", b)] {
+      top = row_under(screen, title)
+      expect_sample(screen, top, font, specimen.page(player.state.page, cells, line_count))
+      expect cell_at(screen, 10 * cells, top) == grid_of(font, specimen.telltale(a, b))
+    }
+  }
+}
+
 test "a keeps the upper specimen, and b moves the lower one up" {
   var player = Player.new()
   _ = player.press("a")
@@ -118,6 +162,16 @@ test "the history takes no picks, and Esc leaves it with nothing changed" {
 test "the history says when a lock would change an ancestor" {
   var player = Player.new(seed: 4)
   expect player.press("b3h").contains("Generation 1, adjusted to your locks")
+}
+
+test "Enter brings back the pixels that the preview showed, and that generation's step" {
+  (locks, index) = (each("", "23", "1678"), each(0..6))
+  var player = Player.new(seed: 7)
+  preview = player.press("bbbbbbaaaa{locks}h{up.repeat(5 - index)}")
+  top = row_under(preview, "─ Generation {index + 1}")
+  _ = player.press("\r")
+  expect_sample(preview, top, player.state.breeder.favorite, ["glyphs", "1il 0o8"])
+  expect player.state.breeder.taste.step() == 7 - index / 4
 }
 
 test "s saves the favorite, and never over another file" {
