@@ -1,8 +1,9 @@
 // What the screen shows, and what each key does.
 import extra/term_ui as ui
-import extra/tui { Style }
+import extra/tui { Frame, Style }
 import ./alphabet { Alphabet }
 import ./app { App }
+import ./breeder { Breeder }
 import ./genome { Genome, Locks, Trait }
 import ./glyph { cell_width }
 import ./specimen { line_rows }
@@ -68,6 +69,17 @@ fn status_line(state: App) {
 }
 
 fn choosing(edit state: App) {
+  // A pick is only taken while both specimens are shown, with a character in which they differ.
+  claim before Breeder.pick(pair, _) {
+    any show_specimen(_, font, _, shown, height) returned _ {
+      font == pair.favorite
+        and height >= 9
+        and shown is some(char)
+        and pair.favorite.glyph(char) != pair.challenger.glyph(char)
+        and show_specimen(font: pair.challenger, telltale: shown, rows: height) called
+    }
+  }
+
   a = state.breeder.favorite
   b = state.breeder.challenger
   ui.with_size((columns, rows) => {
@@ -79,8 +91,10 @@ fn choosing(edit state: App) {
     telltale = specimen.telltale(a, b)
     show_specimen("A  your favorite", a, state.page, telltale, rows / 2)
     show_specimen("B  a variation", b, state.page, telltale, rows / 2)
-    if ui.is_pressed(:char('a')) { state.breeder.pick(:favorite) }
-    if ui.is_pressed(:char('b')) { state.breeder.pick(:challenger) }
+    (picks_a, picks_b) = (ui.is_pressed(:char('a')), ui.is_pressed(:char('b')))
+    if picks_a or picks_b {
+      state.breeder.pick(if picks_a { :favorite } else { :challenger })
+    }
   })
 
   trait_headings(state.breeder.locks)
@@ -115,22 +129,52 @@ fn browsing(edit state: App, index: Size) {
 }
 
 fn show_specimen(title: Str, font: Alphabet, page: Size, telltale: Char?, rows: Size) {
-  ui.canvas(height: :fixed(rows), (edit frame) => {
-    frame.put(0, 0, "─".repeat(frame.columns), muted)
-    frame.put(1, 0, " {title} ", Style { color: :cyan, bold: true })
-    if frame.columns < min_specimen_columns or frame.rows < min_specimen_rows { return }
+  claim before paint_specimen(_, _, painted, _, char) { painted == font and char == telltale }
 
-    var cells = frame.columns / cell_width
-    if telltale is some(char) {
-      cells -= 1
-      frame.put(cells * cell_width, 0, " changed ", changed)
-      specimen.typeset(edit frame, font, "{char}", cells * cell_width, 1, changed)
-    }
+  ui.canvas(
+    height: :fixed(rows),
+    (edit frame) => paint_specimen(edit frame, title, font, page, telltale),
+  )
+}
 
-    for i, line in specimen.page(page, cells, (frame.rows - 1) / line_rows) {
-      specimen.typeset(edit frame, font, line, 0, 1 + i * line_rows, Style {})
-    }
-  })
+fn paint_specimen(edit frame: Frame, title: Str, font: Alphabet, page: Size, telltale: Char?) {
+  claim before specimen.typeset(_, set_in, _, _, _, _) { set_in == font }
+
+  // Given room, the telltale is drawn, and nothing is drawn over it.
+  claim if telltale is some(char) and old frame.columns >= 20 and old frame.rows >= 9 {
+    put_telltale(font: font, char: char) called
+  }
+
+  claim after put_telltale returned _ { Frame.put never called }
+
+  (columns, rows) = (frame.columns, frame.rows)
+  frame.put(0, 0, "─".repeat(columns), muted)
+  frame.put(1, 0, " {title} ", Style { color: :cyan, bold: true })
+  if columns < min_specimen_columns or rows < min_specimen_rows { return }
+
+  cells = columns / cell_width - if telltale is none { 0 } else { 1 }
+  for i, line in specimen.page(page, cells, (rows - 1) / line_rows) {
+    specimen.typeset(edit frame, font, line, 0, 1 + i * line_rows, Style {})
+  }
+
+  if telltale is some(char) { put_telltale(edit frame, font, char) }
+}
+
+// It takes the frame's last whole cell.
+fn put_telltale(edit frame: Frame, font: Alphabet, char: Char) {
+  proved require frame.columns >= 10 and frame.rows >= 9
+  claim if font.glyph(char) is some(own) {
+    last specimen.put_glyph(_, drawn, left, top, _) returned _
+      and drawn == own
+      and 0 <= left <= old frame.columns - 10
+      and 0 <= top <= old frame.rows - 8
+  }
+
+  claim after specimen.put_glyph returned _ { Frame.put never called }
+
+  column = (frame.columns / cell_width - 1) * cell_width
+  frame.put(column, 0, " changed ", changed)
+  if font.glyph(char) is some(drawn) { specimen.put_glyph(edit frame, drawn, column, 1, changed) }
 }
 
 const row_name_width = 4

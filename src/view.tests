@@ -114,8 +114,14 @@ test "a screen of any size shows two different specimens, or else takes no pick"
     (a, b) = specimens(screen)
     expect a != b
   } else {
-    expect (columns < 20 or rows < 24) and player.state.breeder.favorite.genome == genome.plain
+    expect (columns < 20 or rows < 23) and player.state.breeder.favorite.genome == genome.plain
   }
+}
+
+test "a screen that's one column or row too small takes no pick" {
+  var player = Player.new(size: each((19, 23), (20, 22)))
+  expect player.press("aabb").contains("Enlarge")
+  expect player.state.breeder.challenger == App.new(1).breeder.challenger
 }
 
 test "a digit locks its trait and unlocks it, and the notice lasts until the next key" {
