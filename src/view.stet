@@ -20,6 +20,10 @@ const min_specimen_columns = 2 * cell_width
 const history_rows = 4
 
 pub fn show(edit state: App) {
+  // Picking and going back only happen where a claim ties them to the screen.
+  claim never uses Breeder.pick except [choosing]
+  claim never uses Breeder.go_back except [browsing]
+
   ui.intercept_keys(event => {
     if event is :key(_, _) { state.notice.clear() }
     false
@@ -110,6 +114,13 @@ fn choosing(edit state: App) {
 }
 
 fn browsing(edit state: App, index: Size) {
+  // The preview never shows any alphabet but the one that Enter brings back.
+  claim before App.go_back(current, chosen) {
+    chosen < current.breeder.history.size and every show_specimen(_, font, _, _, _) returned _ {
+      font == current.breeder.revived(chosen)
+    }
+  }
+
   history = state.breeder.history
   revived = state.breeder.revived(index)
   caveat = if revived.genome == history[index].genome { "" } else { ", adjusted to your locks" }
@@ -123,7 +134,7 @@ fn browsing(edit state: App, index: Size) {
   })
 
   state.browsing = selected
-  if ui.is_pressed(:enter) { state.go_back(selected) }
+  if ui.is_pressed(:enter) { state.go_back(index) }
   if ui.is_pressed(:escape) or ui.is_pressed(:char('h')) { state.browsing = none }
   ui.label("↑ ↓ choose   enter go back to it   esc cancel   space more text", style: muted)
 }
