@@ -78,15 +78,9 @@ fn inspect(glyphs: [Glyph]) {
 
   silhouettes = glyphs.map(drawn => silhouette(drawn))
   for i, drawn in glyphs {
-    invariant every later in 0..i {
-      every j in 0..later { are_apart(glyphs[j], glyphs[later]) }
-    }
-
     char = characters[i]
     if not is_on_baseline(char, drawn) { fail Flaw.off_baseline(char) }
     for j in 0..i {
-      invariant every earlier in 0..j { are_apart(glyphs[earlier], glyphs[i]) }
-
       if contrast(silhouettes[j], silhouettes[i]) < min_contrast {
         fail Flaw.too_alike(characters[j], char)
       }

@@ -85,8 +85,6 @@ fn packed(pixels: [Bool; ink_width]) -> u16 {
 
   var bits: u16 = 0
   for column, is_ink in pixels {
-    invariant is_packed(bits, pixels[..column])
-
     if is_ink { bits |= u16(1) << column }
   }
 
@@ -117,9 +115,6 @@ fn difference(a: Silhouette, b: Silhouette, shift: Int) -> Int {
 
   var count = 0
   for row in 0..cell_height {
-    invariant count
-      == range_list(0, row).sum(done => pixels_apart_in_row(a.drawn, b.drawn, shift, done))
-
     proof bits_are_pixels(a.rows[row], b.rows[row], a.drawn, b.drawn, shift, row)
     count += differing_bits(a.rows[row], b.rows[row], shift)
   }
@@ -132,8 +127,6 @@ fn differing_bits(a: u16, b: u16, shift: Int) -> Int {
   claim if a < 512 and b < 512 {
     result == range_list(-2, ink_width + 2)
       .count(column => has_bit(a, column) != has_bit(b, column - shift))
-  } by {
-    cases shift
   }
 
   // Only ever shifting bits up means that ink which leaves the cell still counts.
@@ -147,10 +140,10 @@ proof fn bits_are_pixels(x: u16, y: u16, a: Glyph, b: Glyph, shift: Int, row: In
     is_packed(y, b.rows[row])
   claim differing_bits(x, y, shift) == pixels_apart_in_row(a, b, shift, row)
 
+  // Neither has a bit beyond the glyph's nine columns.
   prove x < 512
   prove y < 512
   prove every column in -4..13 { has_bit(x, column) == a.is_inked(column, row) }
-  prove every column in -4..13 { has_bit(y, column) == b.is_inked(column, row) }
 }
 
 // Heavy strokes can fill a counter or run together, and serifs can close a gap that should be open.

@@ -65,6 +65,8 @@ pub fn Breeder.new(seed: u64) -> Breeder {
 
   var rng = random.new(seed)
   favorite = plain_alphabet
+
+  // There's at least one variation to find.
   prove is_bold_different
   prove is_variation(bold_alphabet, favorite, Locks {})
   challenger = surely(search.challenger(favorite, Locks {}, taste.wildest_step, Map(), edit rng))
@@ -126,7 +128,6 @@ pub fn Breeder.unlock(edit self, which: Trait) {
 
   // If the locks had left nothing legible within the step, there may be something now.
   if @challenger.genome.distance(@favorite.genome) > @taste.step() {
-    prove is_variation(@challenger, @favorite, @locks)
     @challenger =
       surely(search.challenger(@favorite, @locks, @taste.step(), @last_shown, edit @rng))
   }

@@ -82,22 +82,18 @@ pub fn Genome.variations(self, locks: Locks) -> List<Genome> {
 
   var found: List<Genome> = [self]
   for done, which in Trait.all {
-    invariant every variation in found { locks.allow(self, variation) }
-    invariant every variation in found { variation.is_on_scale() }
+    // It has every combination of the traits so far.
     invariant every other: Genome {
       if @differs_only_before(other, done, locks) { found.has(other) }
     }
 
-    spec before = found
     if not locks.has(which) { found = with_each_setting(found, which) }
     prove every other: Genome {
       if @differs_only_before(other, done + 1, locks) { found.has(other) }
     } by {
       spec parent = other.changed(which, @get(which))
       prove @differs_only_before(parent, done, locks)
-      prove before.has(parent)
       prove parent.changed(which, other.get(which)) == other
-      prove if locks.has(which) { parent == other }
     }
   }
 

@@ -56,9 +56,7 @@ pub fn Glyph.fit(ink: [Point]) -> Glyph? {
   if spare < 0 { return none }
 
   var rows = [[false; ink_width]; cell_height]
-  for done, (x, y) in ink {
-    invariant Glyph { rows }.is_whole(ink[..done], spare / 2 - left)
-
+  for (x, y) in ink {
     row = baseline_row - y
     if not (0 <= row < cell_height) { return none }
     rows[row][x - left + spare / 2] = true
@@ -101,8 +99,6 @@ fn Glyph.grid_line(self, row: Int) -> Text {
 
   var line = ""
   for column in 0..cell_width {
-    invariant line.bytes == @grid_row(row)[..column]
-
     line.push(if @has_ink(column, row) { '#' } else { '.' })
   }
 

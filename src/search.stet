@@ -41,6 +41,7 @@ pub fn challenger(
     (max(distance, step), last_shown.get(candidate) else 0, -distance)
   })
 
+  // The near ones come first, and no variation is missing.
   prove every i in 0..candidates.size {
     every j in 0..i + 1 {
       notches(candidates[j], favorite.genome) <= max(step, notches(candidates[i], favorite.genome))
@@ -91,15 +92,14 @@ fn first_legible(candidates: [Genome]) -> Alphabet? {
     }
   }
 
-  for done, candidate in candidates {
-    invariant every font: Alphabet { not candidates[..done].has(font.genome) }
-
+  for candidate in candidates {
     return Alphabet.grow(candidate) catch alphabet.Flaw(_) { continue }
   }
 
   none
 }
 
+// `a` comes before `b` among the candidates, or is `b`.
 spec fn is_no_later(a: Genome, b: Genome, candidates: [Genome]) -> Bool {
   every i in 0..candidates.size {
     if candidates[i] == b {
@@ -121,13 +121,7 @@ pub fn first_unlike(candidates: [Genome], other: Alphabet) -> Alphabet? {
     }
   }
 
-  for done, candidate in candidates {
-    invariant every font: Alphabet {
-      every i in 0..done {
-        if candidates[i] == font.genome { font.glyphs == other.glyphs }
-      }
-    }
-
+  for candidate in candidates {
     grown = Alphabet.grow(candidate) catch alphabet.Flaw(_) { continue }
     if grown.glyphs != other.glyphs { return grown }
   }

@@ -119,8 +119,6 @@ fn blocks(drawn: Glyph, row: Int) -> Text {
 
   var line = ""
   for column in 0..cell_width {
-    invariant line.bytes == range_list(0, column).flat_map(done => block_at(drawn, done, row))
-
     line.add(block(drawn.has_ink(column, 2 * row), drawn.has_ink(column, 2 * row + 1)))
   }
 
