@@ -2,7 +2,7 @@
 import ./anatomy { contrast, pixels_apart, silhouette }
 import ./genome { Genome }
 import ./glyph { Glyph, baseline_row, cell_height }
-import ./skeleton { characters }
+import ./skeleton { characters, is_listed_once }
 import ./typeface
 
 // How many pixels have to tell any two characters apart.
@@ -68,7 +68,15 @@ pub fn Alphabet.grow(genome: Genome) -> Alphabet {
 }
 
 // Returns none for a character that isn't in the alphabet, such as a space.
-pub fn Alphabet.glyph(self, char: Char) -> Glyph? { @glyphs[try characters.find(char)] }
+pub fn Alphabet.glyph(self, char: Char) -> Glyph? {
+  claim every i in 0..characters.size {
+    if characters[i] == char { result == @glyphs[i] }
+  } by {
+    is_listed_once(i)
+  }
+
+  @glyphs[try characters.find(char)]
+}
 
 fn inspect(glyphs: [Glyph]) {
   require glyphs.size == characters.size

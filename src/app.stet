@@ -22,6 +22,8 @@ pub fn App.toggle_lock(edit self, which: Trait) {
     other == which or @breeder.locks.has(other) == (old @breeder).locks.has(other)
   }
 
+  claim @breeder.locks.has(which) != (old @breeder).locks.has(which) or Breeder.lock failed _
+
   if @breeder.locks.has(which) {
     @breeder.unlock(which)
     @notice = "Unlocked {which.name}."

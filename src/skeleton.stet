@@ -4,6 +4,12 @@ import ./pen { Stroke }
 
 pub const characters: List<Char> = "abcdefghijklmnopqrstuvwxyz0123456789".char_list()
 
+// Looking a character up leads back to its own glyph.
+pub proof fn is_listed_once(index: Int) {
+  require 0 <= index < characters.size
+  claim characters.find(characters[index]) == index
+}
+
 // Alternate shapes for a few characters, such as a, y and 0.
 pub type Forms = book | simple | script
 

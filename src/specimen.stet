@@ -2,7 +2,7 @@
 import extra/tui { Frame, Style }
 import ./alphabet { Alphabet }
 import ./glyph { Glyph, cell_height, cell_width }
-import ./skeleton { characters }
+import ./skeleton { characters, is_listed_once }
 
 // Each of the terminal's rows holds two pixels, which makes them about square.
 pub const line_rows = cell_height / 2
@@ -57,12 +57,6 @@ pub fn telltale(a: Alphabet, b: Alphabet) -> Char {
 
   proof is_listed_once(best)
   characters[best]
-}
-
-// Looking a character up leads back to its own glyph.
-proof fn is_listed_once(index: Int) {
-  require 0 <= index < characters.size
-  claim characters.find(characters[index]) == index
 }
 
 // Draws one line of text, with its top left corner at this column and row of the frame.
