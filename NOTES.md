@@ -23,8 +23,9 @@ None.
 - Unlocking keeps B, unless it's beyond the limit on change. Then B is chosen again.
 - A lock holds a trait's setting, and not its pixels. A crowded character, such as a bold m, may be
   condensed, thinned, left upright or have its serifs trimmed.
-- Going back adds the ancestor as a new generation, and restores how fine the changes were then. If
-  the locks would make it illegible, the nearest legible alphabet comes back, as the preview shows.
+- Going back adds the ancestor as a new generation, unless it's already the favorite, and restores
+  how fine the changes were then. If the locks would make it illegible, the nearest legible alphabet
+  comes back, as the preview shows.
 - Picks are ignored while the terminal is too small for both specimens (under 20 by 23).
 - `q` asks first if the favorite is unsaved, unless it's the starting alphabet. Ctrl-C doesn't ask.
 - The history lasts for one session, and a saved file can't be loaded again.

@@ -39,28 +39,50 @@ this rule never appears as A, as B or in the history, so it can't be saved eithe
 
 ## What you can rely on
 
+**Checked on every alphabet before it's offered.** One that passes is *legible*. It's proved that
+none can skip these checks, and that no other check turns an alphabet away.
+- No two characters are identical, or under three pixels apart. The count is proved to be that of
+  their own pixels.
+- Every character has ink on the baseline. g, j, p, q and y go below it, and no others do.
+- Every character fits the same cell. It's proved that fitting a drawing neither crops it nor adds to
+  it, and only refuses one that's empty or too large.
+- Bowls and gaps stay open. Counting them is only tested.
+
 **Proved**
 - A locked trait keeps its setting in both specimens until you unlock it, even if you go back.
-- The two alphabets differ in their pixels, and so does the character that's chosen to show the
-  change. That it reaches the screen is only tested.
-- A pick never raises the limit on how much changes. That the limit falls, and that variations follow
-  it, is only tested.
-- No generation is ever removed from the history, or changed in it.
+- Locking or unlocking changes that one lock, and leaves A alone. Nothing else changes a lock. One is
+  only refused if it would leave no legible variation.
+- There's always a variation to offer, and its pixels differ from A's.
+- The limit on change starts at 7 notches, where a notch is one step on one trait's scale. It falls by
+  one for every two picks of A or four of B, down to 1, and a pick never raises it.
+- B is within that limit whenever the locks allow a legible variation that near. Otherwise it's as
+  near as any.
+- Each new favorite joins the history with the limit of that moment. No generation is ever removed or
+  changed.
+- Going back restores the ancestor's limit, and its very pixels. If a lock is in the way, you get the
+  nearest legible alphabet that the locks allow. The preview shows no alphabet but that one.
+- A save writes a header and then exactly A's 36 grids, and only counts if the write succeeded. The
+  program's only way to touch a file is to create a new one.
+- The block characters that are drawn are the alphabet's own pixels.
+- A pick is only taken after both specimens have been laid out, with a character in which they
+  differ. If a specimen's area is at least 20 by 9, that character is drawn whole inside it, and
+  nothing else in the specimen covers it.
 
-**Checked on every alphabet before it's offered,** with a proof that none can skip the check
-- No two characters are identical, or under three pixels apart. Counting those pixels is only tested.
-- Every character has ink on the baseline, and only g, j, p, q and y go below it. All have the same
-  size of cell.
-
-**Checked at run time, by code that's only tested**
-- A drawing that's too large for the cell is never cropped to fit.
-- Bowls and gaps stay open.
+**Where the proofs stop**
+- The screen's proofs end at the calls that hand text to the terminal library. That the library gives
+  each specimen its area and shows that text is only tested, by reading pixels back from screens of
+  several sizes.
+- The file's proofs end at the call that creates it.
+- They don't rule out a panic elsewhere, as in drawing a letter or handling a key.
 
 **Only tested**
-- There's always another variation to offer.
+- How the strokes are drawn, and that each trait changes them.
 - Every setting of every trait is in over 900 of the alphabets on offer.
-- Going back restores the ancestor, as its preview showed it.
-- The screen and the saved file show the alphabet's own pixels, and a save replaces no file.
+- Variations make use of the limit, and all come up before any comes round again.
+- Each key does its own job, A is the upper specimen, and the preview appears.
+- The sample text's pages show every character.
+- A saved file's header names its traits, and a save takes the next free name.
+- `q` asks before it drops an unsaved favorite.
 
 The tests try all 31,104 combinations of traits. 12,265 are legible enough to offer, and the tests
 check the three-pixel rule again on the saved text of each.
