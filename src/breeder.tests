@@ -50,6 +50,17 @@ test "the finest changes are all shown before any comes round again" {
   expect Set.of(shown[..12]).size == 12 and shown[12..] == shown[..2]
 }
 
+test "a variation that she has turned down doesn't come straight back under other settings" {
+  var breeder = Breeder.new(122)
+  breeder.pick(:challenger)
+  for _ in 0..12 {
+    turned_down = breeder.challenger
+    breeder.pick(:favorite)
+    is_repeat = breeder.challenger.glyphs == turned_down.glyphs
+    expect not is_repeat
+  }
+}
+
 test "going wild keeps the favorite, and makes changes large again" {
   var breeder = after_keeping(12)
   breeder.go_wild()
