@@ -61,6 +61,36 @@ test "a variation that she has turned down doesn't come straight back under othe
   }
 }
 
+test "B's pixels are those that have waited longest, of all that are within the limit" {
+  set_time_limit(120s)
+  (free, also_free) = (each(Trait.all), each(Trait.all))
+  seed = u64(trait_count * Int(free) + Int(also_free))
+  var breeder = Breeder.new(seed), rng = random.new(seed)
+  breeder.pick(:challenger)
+  var last_seen = Map.of_pairs([(plain_alphabet.glyphs, 1), (breeder.favorite.glyphs, 1)])
+  for which in Trait.all {
+    if which != free and which != also_free {
+      breeder.lock(which) catch NothingToVary(_) {}
+    }
+  }
+
+  allowed = breeder.favorite.genome.variations(breeder.locks)
+    .filter_map(traits => Alphabet.grow(traits) catch _ { none })
+  for turn in 0..20 {
+    (a, b) = (breeder.favorite, breeder.challenger)
+    b_seen = last_seen.get(b.glyphs) else 0
+    for other in allowed {
+      // The first B is whatever the locks left.
+      if turn == 0 or other.glyphs == a.glyphs { continue }
+      other_seen = last_seen.get(other.glyphs) else 0
+      if other.genome.distance(a.genome) <= breeder.taste.step() { expect b_seen <= other_seen }
+    }
+
+    for shown in [a, b] { last_seen[shown.glyphs] = turn + 2 }
+    breeder.pick(Choice.all[rng.below(2)])
+  }
+}
+
 test "going wild keeps the favorite, and makes changes large again" {
   var breeder = after_keeping(12)
   breeder.go_wild()
