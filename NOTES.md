@@ -19,6 +19,7 @@ None.
 - A variation is at most 7 notches from the favorite at first. That falls by one for every two picks
   of A or four of B, down to 1. It's exceeded only if nothing legible is that near.
 - Within that limit, every legible variation comes up for a pick before any comes round again.
+  Settings that draw the same pixels count as one variation.
 - Locking a trait gives B that setting too. B is replaced if it would then be illegible, or just like A.
 - Unlocking keeps B, unless it's beyond the limit on change. Then B is chosen again.
 - A lock holds a trait's setting, and not its pixels. A crowded character, such as a bold m, may be

@@ -99,3 +99,18 @@ test "all that are offered keep any two characters apart, and none of those is l
   expect legible == 12_265 and checksum == 0x4b1de14f
   expect illegible == 0
 }
+
+test "an alphabet's twins are exactly the genomes that draw its pixels" {
+  set_time_limit(300s)
+  var by_pixels = Map<List<Glyph>, List<Alphabet>>()
+  for traits in plain.variations(Locks {}) {
+    grown = Alphabet.grow(traits) catch _ { continue }
+    by_pixels.get_or_insert(grown.glyphs, []).push(grown)
+  }
+
+  expect by_pixels.size == 10_930
+  for _, alike in by_pixels {
+    genomes = Set.of(alike.map(font => font.genome))
+    for font in alike { expect Set.of(font.twins()) == genomes }
+  }
+}

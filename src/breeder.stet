@@ -16,7 +16,7 @@ pub type Breeder {
   // Every favorite so far, oldest first.
   pub readonly history: List<Generation>,
   picks: Int = 0,
-  // The number of the last pick that each genome took part in.
+  // The number of the last pick that each genome's pixels took part in.
   last_shown: Map<Genome, Int>,
   rng: Rng,
 }
@@ -80,8 +80,7 @@ pub fn Breeder.pick(edit self, choice: Choice) {
   claim @taste == (old @taste).settled(choice)
 
   @picks += 1
-  @last_shown[@favorite.genome] = @picks
-  @last_shown[@challenger.genome] = @picks
+  for shown in @favorite.twins() + @challenger.twins() { @last_shown[shown] = @picks }
   @offer(if choice is :favorite { @favorite } else { @challenger }, @taste.settled(choice))
 }
 

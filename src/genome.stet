@@ -57,6 +57,18 @@ pub fn Genome.distance(self, other: Genome) -> Int {
   Trait.all.sum(which => (@get(which) - other.get(which)).abs())
 }
 
+// Lists the genomes that are one notch away.
+pub fn Genome.neighbors(self) -> List<Genome> {
+  var found = List<Genome>()
+  for which in Trait.all {
+    setting = @get(which)
+    if setting > 0 { found.push(@changed(which, setting - 1)) }
+    if setting + 1 < which.labels.size { found.push(@changed(which, setting + 1)) }
+  }
+
+  found
+}
+
 pub data Locks { is_locked: [Bool; trait_count] = [false; trait_count] }
 
 pub fn Locks.has(self, which: Trait) -> Bool { @is_locked[Int(which)] }
