@@ -1,0 +1,50 @@
+// Checks that the built program, PROGRAM, keeps up with the keys when locks leave few alphabets
+// legible. It's timed against itself with no locks, so that the machine's speed doesn't matter.
+import exec
+import tasks
+
+const key_count = 100
+const max_slowdown = 10
+const up = "\x1b[A"
+
+// Types `opening`, and then `repeated` for about `key_count` keys. Returns how long that took.
+fn time_keys(seed: Int, opening: Str, repeated: Str, limit: Duration) -> Duration {
+  program = Env.get("PROGRAM") else panic("PROGRAM isn't set")
+  command = exec.any_program(program, ["--seed={seed}"])
+  options = exec.Start {
+    input: :terminal,
+    output: :terminal,
+    rows: 24,
+    columns: 80,
+    input_permit: exec.any_input(),
+  }
+
+  :started(child) = exec.start(command, options) else panic("it didn't start")
+  terminal = Exec.stream(child, :input) else panic("it has no terminal")
+  _ = tasks.limit_waits(10s, () => terminal.next())  // It's ready for keys once it draws.
+
+  start = Clock.monotonic()
+  terminal.add("{opening}{repeated.repeat(key_count / repeated.size)}qq".bytes)
+  while Clock.monotonic() - start < limit {
+    output = tasks.limit_waits(limit, () => terminal.next()) catch _ { none }
+    if output is none { break }
+  }
+
+  elapsed = Clock.monotonic() - start
+  if elapsed >= limit {
+    panic("seed {seed}, {opening} and then {repeated} took over {limit}")
+  }
+
+  if not exec.wait_for_end(child) is :exited(0) { panic("it didn't end cleanly") }
+  elapsed
+}
+
+fn main() {
+  limit = time_keys(7, "b", "wa", 60s) * max_slowdown
+
+  // Wild picks, with square and black locked.
+  _ = time_keys(7, "b23", "wa", limit)
+
+  // The preview of a distant ancestor, with square and script locked.
+  _ = time_keys(2696, "bbbb29h{up}{up}", " ", limit)
+}
