@@ -42,6 +42,13 @@ fn time_keys(seed: Int, opening: Str, repeated: Str, limit: Duration) -> Duratio
 fn main() {
   limit = time_keys(7, "b", "wa", 60s) * max_slowdown
 
+  // Every key that searches, under any two locks. This seed's first B is low, square and black.
+  for first in 1..=9 {
+    for second in first + 1..10 {
+      _ = time_keys(69, "b{first}{second}", "wawbh{up}  {second}{second}\r", limit)
+    }
+  }
+
   // Wild picks, with square and black locked.
   _ = time_keys(7, "b23", "wa", limit)
 
