@@ -1,4 +1,5 @@
 // The state of the interface. The rules of breeding are in breeder.stet.
+import ./alphabet { Alphabet }
 import ./breeder { Breeder }
 import ./genome { Genome, Trait }
 import ./grids
@@ -41,12 +42,12 @@ pub fn App.toggle_lock(edit self, which: Trait) {
 // Starts at the favorite's parent, if it has one.
 pub fn App.open_history(edit self) { @browsing = max(@breeder.history.size - 2, 0) }
 
-pub fn App.go_back(edit self, index: Size) {
-  require index < @breeder.history.size
-  claim @breeder.favorite == (old @breeder).revived(index)
+pub fn App.go_back(edit self, index: Size, take revived: Alphabet) {
+  proved require @breeder.is_revival(index, revived)
+  claim @breeder.favorite == revived
   claim @breeder.taste == (old @breeder).history[index].taste
 
-  @breeder.go_back(index)
+  @breeder.go_back(index, revived)
   @browsing = none
   @notice = "Went back to generation {index + 1}."
 }

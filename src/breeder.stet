@@ -2,6 +2,7 @@
 import random { Rng }
 import ./alphabet { Alphabet }
 import ./genome { Genome, Locks, Trait, notches, trait_count }
+import ./nursery { Nursery }
 import ./search { is_near_enough, is_variation, surely }
 import ./taste { Choice, Taste }
 
@@ -18,6 +19,7 @@ pub type Breeder {
   picks: Int = 0,
   // The number of the last pick that each genome's pixels took part in.
   last_shown: Map<Genome, Int>,
+  nursery: Nursery,
   rng: Rng,
 }
   // The two alphabets differ in their pixels, and not just in their traits.
@@ -63,15 +65,24 @@ pub fn Breeder.new(seed: u64) -> Breeder {
   claim every which: Trait { not result.locks.has(which) }
   claim result.taste.step() == 7
 
-  var rng = random.new(seed)
+  var nursery = Nursery.new(), rng = random.new(seed)
   favorite = plain_alphabet
 
   // There's at least one variation to find.
   prove is_bold_different
   prove is_variation(bold_alphabet, favorite, Locks {})
-  challenger = surely(search.challenger(favorite, Locks {}, taste.wildest_step, Map(), edit rng))
+  challenger =
+    surely(search.challenger(favorite, Locks {}, taste.wildest_step, Map(), edit nursery, edit rng))
   first = Generation { genome: favorite.genome, taste: Taste.new() }
-  Breeder { favorite, challenger, taste: first.taste, history: [first], last_shown: Map(), rng }
+  Breeder {
+    favorite,
+    challenger,
+    taste: first.taste,
+    history: [first],
+    last_shown: Map(),
+    nursery,
+    rng,
+  }
 }
 
 pub fn Breeder.pick(edit self, choice: Choice) {
@@ -111,8 +122,8 @@ pub fn Breeder.lock(edit self, which: Trait) {
   locks = @locks.changed(which, true)
   adjusted = @challenger.genome.changed(which, @favorite.genome.get(which))
   proof genome.sharing_a_setting_is_no_further(@challenger.genome, @favorite.genome, which)
-  @challenger = search.first_unlike([adjusted], @favorite)
-    else search.challenger(@favorite, locks, @taste.step(), @last_shown, edit @rng)
+  @challenger = search.first_unlike([adjusted], @favorite, edit @nursery)
+    else search.challenger(@favorite, locks, @taste.step(), @last_shown, edit @nursery, edit @rng)
     else fail NothingToVary {}
   @locks = locks
 }
@@ -127,38 +138,45 @@ pub fn Breeder.unlock(edit self, which: Trait) {
 
   // If the locks had left nothing legible within the step, there may be something now.
   if @challenger.genome.distance(@favorite.genome) > @taste.step() {
-    @challenger =
-      surely(search.challenger(@favorite, @locks, @taste.step(), @last_shown, edit @rng))
+    @challenger = surely(
+      search.challenger(@favorite, @locks, @taste.step(), @last_shown, edit @nursery, edit @rng)
+    )
+  }
+}
+
+// It's as near to that generation as the locks allow.
+pub spec fn Breeder.is_revival(self, index: Size, font: Alphabet) -> Bool {
+  index < @history.size and @locks.allow(@favorite.genome, font.genome) and every other: Alphabet {
+    if @locks.allow(@favorite.genome, other.genome) {
+      notches(font.genome, @history[index].genome) <= notches(other.genome, @history[index].genome)
+    }
   }
 }
 
 // Returns an ancestor as it would come back, with the traits that are locked now.
-pub fn Breeder.revived(self, index: Size) -> Alphabet {
+pub fn Breeder.revived(edit self, index: Size) -> Alphabet {
   require index < @history.size
-  spec target = @history[index].genome
+  spec target = (old @history)[index].genome
 
   // Unless a lock is in the way, it's the very alphabet that had those traits.
   claim every ancestor: Alphabet {
     if ancestor.genome == target and @locks.allow(@favorite.genome, target) { result == ancestor }
   }
 
-  // Otherwise it's as near as the locks allow.
-  claim @locks.allow(@favorite.genome, result.genome)
-  claim every other: Alphabet {
-    if @locks.allow(@favorite.genome, other.genome) {
-      notches(result.genome, target) <= notches(other.genome, target)
-    }
-  }
+  claim @is_revival(index, result)
 
-  search.nearest(@history[index].genome, @favorite, @locks)
+  // It changes nothing that she could see, so the view may call it whenever it draws.
+  claim @favorite == old @favorite and @challenger == old @challenger and @taste == old @taste
+
+  search.nearest(@history[index].genome, @favorite, @locks, edit @nursery)
 }
 
 // The ancestor returns as a new generation, so she can still get back to those that came after it.
-pub fn Breeder.go_back(edit self, index: Size) {
-  require index < @history.size
-  claim @favorite == (old self).revived(index) and @taste == (old @history)[index].taste
+pub fn Breeder.go_back(edit self, index: Size, take revived: Alphabet) {
+  proved require @is_revival(index, revived)
+  claim @favorite == revived and @taste == (old @history)[index].taste
 
-  @offer(@revived(index), @history[index].taste)
+  @offer(revived, @history[index].taste)
 }
 
 // Pairs a favorite with a new challenger.
@@ -168,7 +186,8 @@ fn Breeder.offer(edit self, take favorite: Alphabet, taste: Taste) {
 
   // The last pair differ, so they can't both look like this one.
   prove is_variation(@favorite, favorite, @locks) or is_variation(@challenger, favorite, @locks)
-  @challenger = surely(search.challenger(favorite, @locks, taste.step(), @last_shown, edit @rng))
+  @challenger =
+    surely(search.challenger(favorite, @locks, taste.step(), @last_shown, edit @nursery, edit @rng))
   if favorite.genome != @favorite.genome {
     @history.push(Generation { genome: favorite.genome, taste })
   }

@@ -6,6 +6,11 @@ fn after_keeping(count: Int) -> Breeder {
 
 fn Breeder.adopt(edit self, traits: Genome) { @offer(Alphabet.grow(traits), @taste) }
 
+fn Breeder.return_to(edit self, index: Size) {
+  revived = @revived(index)
+  @go_back(index, revived)
+}
+
 fn Breeder.gap(self) -> Int { @favorite.genome.distance(@challenger.genome) }
 
 fn Breeder.changed_pixels(self) -> Int {
@@ -168,9 +173,9 @@ test "going back restores an ancestor and its step, and can itself be undone" {
   var breeder = Breeder.new(1)
   for _ in 0..8 { breeder.pick(:challenger) }
   latest = breeder.favorite
-  breeder.go_back(0)
+  breeder.return_to(0)
   expect breeder.favorite.genome == genome.plain and breeder.gap() == 7
-  breeder.go_back(8)
+  breeder.return_to(8)
   expect breeder.favorite == latest and breeder.gap() == 5 and breeder.history.size == 11
 }
 
@@ -178,7 +183,7 @@ test "an ancestor comes back with the traits that are locked now" {
   var breeder = Breeder.new(4)
   breeder.pick(:challenger)
   breeder.lock(:weight)
-  breeder.go_back(0)
+  breeder.return_to(0)
   expect breeder.favorite.genome == genome.plain.changed(:weight, 2)
 }
 
@@ -188,7 +193,7 @@ test "if a lock makes an ancestor illegible, its nearest legible relative comes 
   breeder.adopt(low)
   breeder.adopt(genome.plain.changed(:height, 3).changed(:bars, 1))
   breeder.lock(:bars)
-  breeder.go_back(1)
+  breeder.return_to(1)
   expect breeder.favorite.genome == low.changed(:bars, 1).changed(:height, 1)
 }
 
@@ -213,7 +218,7 @@ test "any session keeps its locks and its favorites, and always has an offer" (
         breeder.unlock(which)
         _ = locked.swap_remove(which)
       }
-      :go_back(index) => breeder.go_back(index % breeder.history.size)
+      :go_back(index) => breeder.return_to(index % breeder.history.size)
       :go_wild => breeder.go_wild()
     }
 

@@ -3,6 +3,7 @@
 import random { Rng }
 import ./alphabet { Alphabet }
 import ./genome { Genome, Locks, notches }
+import ./nursery { Nursery }
 
 // It could be offered beside this favorite.
 pub spec fn is_variation(font: Alphabet, favorite: Alphabet, locks: Locks) -> Bool {
@@ -25,6 +26,7 @@ pub fn challenger(
   locks: Locks,
   step: Int,
   last_shown: Map<Genome, Int>,
+  edit nursery: Nursery,
   edit rng: Rng,
 ) -> Alphabet? {
   claim if result is some(found) { found.glyphs != favorite.glyphs }
@@ -52,12 +54,17 @@ pub fn challenger(
     if is_variation(other, favorite, locks) { candidates.has(other.genome) }
   }
 
-  first_unlike(candidates, favorite)
+  first_unlike(candidates, favorite, edit nursery)
 }
 
 // Finds the legible alphabet that's nearest to `target`, among those that share the favorite's
 // locked traits.
-pub fn nearest(target: Genome, favorite: Alphabet, locks: Locks) -> Alphabet {
+pub fn nearest(
+  target: Genome,
+  favorite: Alphabet,
+  locks: Locks,
+  edit nursery: Nursery,
+) -> Alphabet {
   claim locks.allow(favorite.genome, result.genome)
   claim every other: Alphabet {
     if locks.allow(favorite.genome, other.genome) {
@@ -80,10 +87,10 @@ pub fn nearest(target: Genome, favorite: Alphabet, locks: Locks) -> Alphabet {
 
   // If nothing else is legible, the favorite itself will do.
   prove candidates.has(favorite.genome)
-  surely(first_legible(candidates))
+  surely(first_legible(candidates, edit nursery))
 }
 
-fn first_legible(candidates: [Genome]) -> Alphabet? {
+fn first_legible(candidates: [Genome], edit nursery: Nursery) -> Alphabet? {
   proved require every candidate in candidates { candidate.is_on_scale() }
   claim if result is some(found) { candidates.has(found.genome) }
   claim every font: Alphabet {
@@ -92,9 +99,7 @@ fn first_legible(candidates: [Genome]) -> Alphabet? {
     }
   }
 
-  for candidate in candidates {
-    return Alphabet.grow(candidate) catch alphabet.Flaw(_) { continue }
-  }
+  for candidate in candidates { return nursery.grow(candidate) else continue }
 
   none
 }
@@ -109,7 +114,7 @@ spec fn is_no_later(a: Genome, b: Genome, candidates: [Genome]) -> Bool {
 }
 
 // Grows the first candidate that's legible and looks different from `other`.
-pub fn first_unlike(candidates: [Genome], other: Alphabet) -> Alphabet? {
+pub fn first_unlike(candidates: [Genome], other: Alphabet, edit nursery: Nursery) -> Alphabet? {
   proved require every candidate in candidates { candidate.is_on_scale() }
   claim if result is some(found) {
     found.glyphs != other.glyphs and candidates.has(found.genome)
@@ -122,7 +127,7 @@ pub fn first_unlike(candidates: [Genome], other: Alphabet) -> Alphabet? {
   }
 
   for candidate in candidates {
-    grown = Alphabet.grow(candidate) catch alphabet.Flaw(_) { continue }
+    grown = nursery.grow(candidate) else continue
     if grown.glyphs != other.glyphs { return grown }
   }
 

@@ -115,14 +115,12 @@ fn choosing(edit state: App) {
 
 fn browsing(edit state: App, index: Size) {
   // The preview never shows any alphabet but the one that Enter brings back.
-  claim before App.go_back(current, chosen) {
-    chosen < current.breeder.history.size and every show_specimen(_, font, _, _, _) returned _ {
-      font == current.breeder.revived(chosen)
-    }
+  claim before App.go_back(_, chosen, ancestor) {
+    chosen == index and every show_specimen(_, font, _, _, _) returned _ { font == ancestor }
   }
 
-  history = state.breeder.history
   revived = state.breeder.revived(index)
+  history = state.breeder.history
   caveat = if revived.genome == history[index].genome { "" } else { ", adjusted to your locks" }
   ui.with_size(
     (_, rows) => show_specimen("Generation {index + 1}{caveat}", revived, state.page, none, rows)
@@ -134,7 +132,7 @@ fn browsing(edit state: App, index: Size) {
   })
 
   state.browsing = selected
-  if ui.is_pressed(:enter) { state.go_back(index) }
+  if ui.is_pressed(:enter) { state.go_back(index, revived) }
   if ui.is_pressed(:escape) or ui.is_pressed(:char('h')) { state.browsing = none }
   ui.label("↑ ↓ choose   enter go back to it   esc cancel   space more text", style: muted)
 }
