@@ -22,6 +22,15 @@ pub fn draw(genome: Genome, char: Char) -> Glyph? {
 
   claim if result is some(drawn) { not anatomy.is_clogged(char, drawn) }
 
+  // It only gives up if every one of those drawings is too large or clogged.
+  claim every serifs in Serifs.all[..genome.get(:serifs) + 1] {
+    every span in spans_to_try(genome, char) {
+      if Glyph.fit(ink(genome, char, span, serifs)) is some(fitted) {
+        result is not none or anatomy.is_clogged(char, fitted)
+      }
+    }
+  }
+
   for serifs in reverse Serifs.all[..genome.get(:serifs) + 1] {
     for span in spans_to_try(genome, char) {
       fitted = Glyph.fit(ink(genome, char, span, serifs)) else continue
