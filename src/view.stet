@@ -24,6 +24,11 @@ pub fn show(edit state: App) {
   claim never uses Breeder.pick except [choosing]
   claim never uses Breeder.go_back except [browsing]
 
+  // Breeder's rules hold for the whole session, and a lock only changes by being toggled.
+  claim never uses Breeder.new
+  claim never uses Breeder.lock except [App.toggle_lock]
+  claim never uses Breeder.unlock except [App.toggle_lock]
+
   ui.intercept_keys(event => {
     if event is :key(_, _) { state.notice.clear() }
     false

@@ -1,5 +1,6 @@
 // A Session runs the view with no terminal.
 import crc
+import random
 import system { FakeDisk }
 import ./grids
 import ./helpers { close_pairs }
@@ -279,6 +280,43 @@ test "any keys leave two specimens that differ on the screen" (seed: u64, choice
     if player.state.browsing is none and not player.state.is_confirming_quit {
       (a, b) = specimens(screen)
       expect a != b
+    }
+  }
+}
+
+// Whether one of the files on the disk has exactly this alphabet.
+fn is_on_disk(font: Alphabet) -> Bool {
+  expected = grids.text(font)
+  Fs.files.any((_, contents) => contents == expected.bytes)
+}
+
+test "in a long session, no key changes or loses what isn't its own" {
+  set_time_limit(120s)
+  keys = "a b b b w h h s q 1 2 3 4 5 6 7 8 9".words().list() + [" ", "\r", "\r", up, escape]
+  seed = u64(each(0..12))
+  var player = Player.new(seed), rng = random.new(seed)
+  for _ in 0..150 {
+    key = keys[rng.below(keys.size)]
+    (before, files) = (copy player.state, copy Fs.files)
+    _ = player.press(key)
+    (was, now) = (before.breeder, player.state.breeder)
+
+    for i, which in Trait.all {
+      if key != "{i + 1}" { expect now.locks.has(which) == was.locks.has(which) }
+      if was.locks.has(which) {
+        expect now.favorite.genome.get(which) == was.favorite.genome.get(which)
+      }
+    }
+
+    expect now.history.first_items(was.history.size) == was.history
+    if key is not "b" | "\r" { expect now.favorite == was.favorite }
+    if key is not "a" | "b" | "w" | "\r" { expect now.taste == was.taste }
+    if key != "s" { expect Fs.files == files }
+    if before.is_confirming_quit { expect now.challenger == was.challenger }
+    if player.session.has_quit() {
+      is_quitting_anyway = before.is_confirming_quit and key == "q"
+      expect is_quitting_anyway or now.favorite.genome == genome.plain or is_on_disk(now.favorite)
+      player.session = ui.Session.new((80, 24))  // Carry on, to try more keys.
     }
   }
 }
