@@ -59,6 +59,8 @@ pub fn App.save(edit self) {
     (old @saved).has(traits) or (traits == @breeder.favorite.genome and grids.save returned _)
   }
 
+  claim grids.save failed _ or (grids.save returned _ and @saved.has(@breeder.favorite.genome))
+
   name = grids.save(@breeder.favorite) catch e {
     @notice = "Not saved: {e}"
     return

@@ -1,4 +1,8 @@
+import system { FakeDisk }
+import tasks
 import ./genome { plain }
+
+with Fs, Disk, FileInfo, FileControl = FakeDisk.new()
 
 test "the file has a header, and then each character's name and pixels" {
   font = Alphabet.grow(plain)
@@ -31,4 +35,15 @@ test "the header lists the cell, and this alphabet's setting of every trait" {
     "slant: upright",
     "forms: script",
   ]
+}
+
+test "two saves at once, on a disk that may fail, each keep their own file and spoil no other" {
+  Fs.files["alphabet-1.txt"] = copy "mine".bytes
+  fonts = [Alphabet.grow(plain), Alphabet.grow(plain.changed(:weight, 1))]
+  names = simulate(() => tasks.map(fonts, font => some(save(font)) catch _ { none }))
+
+  expect Fs.files["alphabet-1.txt"] == "mine"
+  for i, font in fonts {
+    if names[i] is some(name) { expect Fs.files[name] == text(font).bytes }
+  }
 }
