@@ -1,7 +1,15 @@
 # Notes
 
 ## Open questions
-None.
+1. **Should a lock hold what a trait looks like?** It holds only the setting. With wide locked, a
+   black alphabet can have just 6 characters that differ from normal width. With a short reach locked,
+   thick bars lengthen tails from 2 pixels to 3. Leaving those out would take alphabets off offer.
+2. **Should quitting protect more?** Ctrl-C never asks, and `q` only asks about A. So going back to
+   generation 1 and pressing `q` drops the whole history unasked. Both could ask.
+3. **Should italic come in bold or black?** It never does, as m has no room, so locking italic also
+   holds the weight at light. A heavy m and w could stay upright, as they do when leaning.
+4. **Should Enter go back when there's no room for the preview?** Under 20 by 16 the preview is
+   blank, and Enter still works. It could be ignored there, as picks are.
 
 ## Rules that must always hold
 1. Every character fits the same cell and sits on the same baseline.
@@ -20,7 +28,8 @@ None.
   of A or four of B, down to 1. It's exceeded only if nothing legible is that near.
 - Within that limit, every legible variation comes up for a pick before any comes round again.
   Settings that draw the same pixels count as one variation.
-- Locking a trait gives B that setting too. B is replaced if it would then be illegible, or just like A.
+- Locking a trait gives B that setting too, even if that makes it one that has already come up. B is
+  replaced if it would then be illegible, or just like A.
 - Unlocking keeps B, unless it's beyond the limit on change. Then B is chosen again.
 - A lock holds a trait's setting, and not its pixels. A crowded character, such as a bold m, may be
   condensed, thinned, left upright or have its serifs trimmed.

@@ -69,20 +69,24 @@ none can skip these checks, and that no other check turns an alphabet away.
   nothing else in the specimen covers it.
 
 **Where the proofs stop**
-- The screen's proofs end at the calls that hand text to the terminal library. That the library gives
-  each specimen its area and shows that text is only tested, by reading pixels back from screens of
-  several sizes.
+- The screen's proofs end at the calls that hand text to the terminal library. That each specimen
+  gets its area and is painted there, and that the text shows, is only tested, by reading pixels back
+  from screens of several sizes.
 - The file's proofs end at the call that creates it.
 - They don't rule out a panic elsewhere, as in drawing a letter or handling a key.
 
 **Only tested**
 - How the strokes are drawn, and that each trait changes them.
 - Every setting of every trait is in over 900 of the alphabets on offer.
-- Variations make use of the limit, and all come up before any comes round again.
+- Variations make use of the limit, and all come up before any comes round again, unless a new lock
+  turns B into one that you've seen. Settings that draw the same pixels count as one variation.
+- Keys stay quick when locks leave few alphabets legible.
 - Each key does its own job, A is the upper specimen, and the preview appears.
 - The sample text's pages show every character.
-- A saved file's header names its traits, and a save takes the next free name.
+- A saved file's header names its traits, and a save takes the next free name, even if two are made
+  at once.
 - `q` asks before it drops an unsaved favorite.
 
 The tests try all 31,104 combinations of traits. 12,265 are legible enough to offer, and the tests
-check the three-pixel rule again on the saved text of each.
+check the three-pixel rule again on the saved text of each. They draw 10,930 different alphabets,
+since round and oval can look the same.
