@@ -33,6 +33,9 @@ weight of horizontal strokes), reach (of ascenders and tails), slant and forms (
 a, i, m, y and 0). A saved file lists them, and then has a 10 by 16 grid of `#` and `.` for each
 character.
 
+Italic comes in light and bold, but not in black. In bold italic, m and w have no room to slant, so
+they stay upright.
+
 **Any two of an alphabet's 36 characters differ by at least three pixels,** counted with one moved up
 to two columns sideways, to where they overlap best. Exactly three is enough. An alphabet that breaks
 this rule never appears as A, as B or in the history, so it can't be saved either.
@@ -77,7 +80,9 @@ none can skip these checks, and that no other check turns an alphabet away.
 
 **Only tested**
 - How the strokes are drawn, and that each trait changes them.
-- Every setting of every trait is in over 900 of the alphabets on offer.
+- Every setting of every trait is in over 1,000 of the alphabets on offer.
+- Which weights italic comes in. Bold italic comes with every setting of the other seven traits, and
+  only its m and w stay upright.
 - Variations make use of the limit, and all come up before any comes round again, unless a new lock
   turns B into one that you've seen. Settings that draw the same pixels count as one variation.
 - Keys stay quick when locks leave few alphabets legible.
@@ -87,6 +92,6 @@ none can skip these checks, and that no other check turns an alphabet away.
   at once.
 - `q` asks before it drops an unsaved favorite.
 
-The tests try all 31,104 combinations of traits. 12,265 are legible enough to offer, and the tests
-check the three-pixel rule again on the saved text of each. They draw 10,930 different alphabets,
+The tests try all 31,104 combinations of traits. 14,317 are legible enough to offer, and the tests
+check the three-pixel rule again on the saved text of each. They draw 12,650 different alphabets,
 since round and oval can look the same.

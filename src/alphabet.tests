@@ -77,26 +77,34 @@ test "every alphabet that can be offered keeps the rules, and every setting is i
       count = offered.count(traits => traits.get(which) == setting)
 
       // Square is the rarest, since its heavy bowls often bring b too close to h.
-      if which.labels[setting] == "square" { expect count == 946 } else { expect count > 1_000 }
+      if which.labels[setting] == "square" { expect count == 1_062 } else { expect count > 1_062 }
     }
   }
 }
 
+fn is_bold_italic(traits: Genome) -> Bool {
+  traits.label(:weight) == "bold" and traits.label(:slant) == "italic"
+}
+
+type Tally { count: Int = 0, checksum: u32 = 0 }
+
 test "all that are offered keep any two characters apart, and none of those is lost or redrawn" {
   set_time_limit(300s)
-  var legible = 0, illegible = 0, checksum: u32 = 0
+  var bold_italic = Tally {}, others = Tally {}, illegible = 0
   for traits in plain.variations(Locks {}) {
     text = saved.text(Alphabet.grow(traits)) catch _ { continue }
     if close_pairs(text).is_empty() {
-      legible += 1
-      checksum = crc.crc32(checksum, text)
+      edit tally = if is_bold_italic(traits) { bold_italic } else { others }
+      tally.count += 1
+      tally.checksum = crc.crc32(tally.checksum, text)
     } else {
       illegible += 1
     }
   }
 
   // These should only change when the drawings or the rules are meant to.
-  expect legible == 12_265 and checksum == 0x4b1de14f
+  expect others == Tally { count: 12_265, checksum: 0x4b1de14f }
+  expect bold_italic == Tally { count: 2_052, checksum: 0x620de026 }
   expect illegible == 0
 }
 
@@ -108,9 +116,33 @@ test "an alphabet's twins are exactly the genomes that draw its pixels" {
     by_pixels.get_or_insert(grown.glyphs, []).push(grown)
   }
 
-  expect by_pixels.size == 10_930
+  expect by_pixels.size == 12_650
   for _, alike in by_pixels {
     genomes = Set.of(alike.map(font => font.genome))
     for font in alike { expect Set.of(font.twins()) == genomes }
+  }
+}
+
+test "italic comes in light and bold, and bold italic in every setting of the other traits" {
+  set_time_limit(300s)
+  italic = plain.changed(:slant, 2)
+    .variations(Locks {}.changed(:slant, true))
+    .filter_map(traits => Alphabet.grow(traits).genome catch _ { none })
+  expect Set.of(italic.map(traits => traits.label(:weight))) == Set.of(["light", "bold"])
+
+  bold_italic = italic.filter(traits => is_bold_italic(traits))
+  for which in Trait.all {
+    if which is :weight | :slant { continue }
+    expect Set.of(bold_italic.map(traits => traits.label(which))) == Set.of(which.labels)
+  }
+}
+
+test "in every bold italic alphabet, m and w stay upright and the other 34 characters slant" {
+  set_time_limit(300s)
+  locks = Locks {}.changed(:weight, true).changed(:slant, true)
+  for traits in plain.changed(:weight, 1).changed(:slant, 2).variations(locks) {
+    font = Alphabet.grow(traits) catch _ { continue }
+    upright = traits.changed(:slant, 0)
+    expect characters.filter(char => font.glyph(char) == typeface.draw(upright, char)) == ['m', 'w']
   }
 }

@@ -197,6 +197,47 @@ test "if a lock makes an ancestor illegible, its nearest legible relative comes 
   expect breeder.favorite.genome == low.changed(:bars, 1).changed(:height, 1)
 }
 
+test "with italic locked, a bold upright ancestor comes back as bold italic" {
+  italic = Genome { settings: [1, 2, 1, 2, 1, 1, 1, 2, 0] }
+  expect Trait.all.map(which => italic.label(which)).join(" ")
+    == "medium round bold feet normal thick medium italic book"
+  var breeder = Breeder.new(1)
+  breeder.adopt(italic.changed(:slant, 0))
+  breeder.adopt(genome.plain.changed(:slant, 2))
+  breeder.lock(:slant)
+  breeder.return_to(1)
+  expect breeder.favorite == Alphabet.grow(italic)
+}
+
+// The settings of one trait that come up as B in 200 wild variations.
+fn Breeder.wild_settings(edit self, which: Trait) -> Set<Text> {
+  var found = Set<Text>()
+  for _ in 0..200 {
+    @go_wild()
+    found.add(@challenger.genome.label(which))
+    @pick(:favorite)
+  }
+
+  found
+}
+
+test "with italic locked, light and bold both come up" {
+  set_time_limit(120s)
+  var breeder = Breeder.new(19)
+  breeder.pick(:challenger)
+  breeder.lock(:slant)
+  expect breeder.favorite.genome.label(:slant) == "italic"
+  expect breeder.wild_settings(:weight) == Set.of(["light", "bold"])
+}
+
+test "with bold locked, every slant comes up" {
+  set_time_limit(120s)
+  var breeder = Breeder.new(1)
+  breeder.adopt(genome.plain.changed(:weight, 1))
+  breeder.lock(:weight)
+  expect breeder.wild_settings(:slant) == Set.of(["upright", "leaning", "italic"])
+}
+
 type Action = pick(Choice) | lock(Trait) | unlock(Trait) | go_back(u8) | go_wild
 type Actions = List<Action> where it.size <= 25
 

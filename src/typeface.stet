@@ -55,9 +55,8 @@ fn ink(genome: Genome, char: Char, span: Int, serifs: Serifs) -> List<Point> {
   strokes = skeleton.strokes(char, guides, Forms.all[genome.get(:forms)])
   upright = pen.draw(strokes)
 
-  // A step would close the gaps in a heavy m or w, and among letters that only lean it isn't
-  // missed.
-  stays_upright = char is 'm' | 'w' and pen.nib_width > 1 and genome.get(:slant) == 1
+  // A heavy m or w has no room to slant.
+  stays_upright = char is 'm' | 'w' and pen.nib_width > 1
   if stays_upright { upright } else { slanted(genome, upright) }
 }
 
