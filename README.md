@@ -26,7 +26,8 @@ Run it in a terminal of 80 by 24. A larger one shows more text.
 | `w` | Makes the changes wild again. |
 | Space | Shows more sample text. The character that changed most is always at the right. |
 | `s` | Saves A in the working folder as `alphabet-1.txt`, or under the next free number. |
-| `q` | Quits. |
+| `q` | Quits. It asks first if A is unsaved, or if an alphabet that you've picked with `b` since your last save is. |
+| Ctrl-C | Quits without asking, even if something is unsaved. |
 
 The traits are height (of short letters), roundness, weight (of stems), serifs, width, bars (the
 weight of horizontal strokes), reach (of ascenders and tails), slant and forms (alternate shapes for

@@ -3,20 +3,40 @@ import ./alphabet { Alphabet }
 import ./breeder { Breeder }
 import ./genome { Genome, Trait }
 import ./grids
+import ./taste { Choice }
 
-pub data App {
-  breeder: Breeder,
+pub type App {
+  pub breeder: Breeder,
   // Which part of the sample text is showing.
-  page: Size = 0,
+  pub page: Size = 0,
   // The selected generation, while she's looking through the history.
-  browsing: Size? = none,
-  saved: List<Genome> = [],
-  is_confirming_quit: Bool = false,
+  pub browsing: Size? = none,
+  pub readonly saved: List<Genome> = [],
+  // Whether she has picked an unsaved B since her last save.
+  pub readonly has_unsaved_picks: Bool = false,
+  pub is_confirming_quit: Bool = false,
   // A message about the last key, which stays until the next one.
-  notice: Text = "",
+  pub notice: Text = "",
+}
+  // Going back, or anything else, never makes it forget a pick or a save.
+  claim every method except [pick, save] { @has_unsaved_picks == old @has_unsaved_picks }
+  claim every method except [save] { @saved == old @saved }
+
+pub fn App.new(seed: u64) -> App {
+  claim result.saved.is_empty() and not result.has_unsaved_picks
+
+  App { breeder: Breeder.new(seed) }
 }
 
-pub fn App.new(seed: u64) -> App { App { breeder: Breeder.new(seed) } }
+pub fn App.pick(edit self, choice: Choice) {
+  spec picked = (old @breeder).challenger.genome
+  claim @has_unsaved_picks
+    == (old @has_unsaved_picks
+      or (choice is :challenger and picked != genome.plain and not @saved.has(picked)))
+
+  @breeder.pick(choice)
+  if choice is :challenger and @has_unsaved_favorite() { @has_unsaved_picks = true }
+}
 
 pub fn App.toggle_lock(edit self, which: Trait) {
   claim every other: Trait {
@@ -61,16 +81,26 @@ pub fn App.save(edit self) {
 
   claim grids.save failed _ or (grids.save returned _ and @saved.has(@breeder.favorite.genome))
 
+  // A save that succeeds leaves nothing to ask about, and one that fails isn't a save.
+  claim if grids.save returned _ {
+    not @has_unsaved_work()
+  } else {
+    @has_unsaved_picks == old @has_unsaved_picks
+  }
+
   name = grids.save(@breeder.favorite) catch e {
     @notice = "Not saved: {e}"
     return
   }
 
   @saved.push_unique(@breeder.favorite.genome)
+  @has_unsaved_picks = false
   @notice = "Saved A as {name}."
 }
 
+pub fn App.has_unsaved_work(self) -> Bool { @has_unsaved_favorite() or @has_unsaved_picks }
+
 // The plain alphabet isn't work, since every session starts with it.
-pub fn App.has_unsaved_work(self) -> Bool {
+pub fn App.has_unsaved_favorite(self) -> Bool {
   @breeder.favorite.genome != genome.plain and not @saved.has(@breeder.favorite.genome)
 }

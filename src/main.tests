@@ -20,9 +20,18 @@ test "q quits, and the terminal is put back" {
   expect Stdout.out.contains("your favorite")
 }
 
-test "Ctrl-C isn't a success" {
+test "quitting anyway, with unsaved picks, is a success and writes no file" {
   run_as_written()
-  Stdin.after(1s, "\x03")
+  Stdin.after(1s, "bbbbh\x1b[H\rq")
+  Stdin.after(2s, "s")
+  Stdin.after(3s, "q")
+  expect main() == 0 and Fs.files.is_empty()
+  expect Stdout.out.contains("Your latest picks aren't saved")
+}
+
+test "Ctrl-C quits without asking, and isn't a success" {
+  run_as_written()
+  Stdin.after(1s, each("\x03", "b\x03", "bh\r\x03"))
   expect main() == 130
 }
 

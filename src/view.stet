@@ -29,6 +29,11 @@ pub fn show(edit state: App) {
   claim never uses Breeder.lock except [App.toggle_lock]
   claim never uses Breeder.unlock except [App.toggle_lock]
 
+  // Every pick is remembered, and there's no way to quit without regard to it.
+  claim never uses App.new
+  claim never uses Breeder.pick except [App.pick]
+  claim never uses ui.quit except [quit_or_ask, quit_dialog]
+
   ui.intercept_keys(event => {
     if event is :key(_, _) { state.notice.clear() }
     false
@@ -41,16 +46,28 @@ pub fn show(edit state: App) {
     if ui.is_pressed(:char(digit)) { state.toggle_lock(Trait.all[i]) }
   }
 
-  if ui.is_pressed(:char('q')) {
-    if state.has_unsaved_work() { state.is_confirming_quit = true } else { ui.quit() }
-  }
-
+  if ui.is_pressed(:char('q')) { quit_or_ask(edit state) }
   if state.is_confirming_quit { quit_dialog(edit state) }
 }
 
+fn quit_or_ask(edit state: App) {
+  spec favorite = (old state).breeder.favorite.genome
+  spec is_safe = favorite == genome.plain or (old state).saved.has(favorite)
+  claim if is_safe and not (old state).has_unsaved_picks {
+    ui.quit called
+  } else {
+    ui.quit never called and state.is_confirming_quit
+  }
+
+  if state.has_unsaved_work() { state.is_confirming_quit = true } else { ui.quit() }
+}
+
 fn quit_dialog(edit state: App) {
-  ui.dialog("quit", "Your favorite isn't saved", () => {
-    if ui.is_pressed(:char('s'), help: "save and quit") {
+  // Saving A wouldn't keep her other picks, so that's only offered if A itself is unsaved.
+  can_save = state.has_unsaved_favorite()
+  title = if can_save { "Your favorite isn't saved" } else { "Your latest picks aren't saved" }
+  ui.dialog("quit", title, () => {
+    if can_save and ui.is_pressed(:char('s'), help: "save and quit") {
       state.is_confirming_quit = false
       state.save()
       if not state.has_unsaved_work() { ui.quit() }
@@ -102,7 +119,7 @@ fn choosing(edit state: App) {
     show_specimen("B  a variation", b, state.page, telltale, rows / 2)
     (picks_a, picks_b) = (ui.is_pressed(:char('a')), ui.is_pressed(:char('b')))
     if picks_a or picks_b {
-      state.breeder.pick(if picks_a { :favorite } else { :challenger })
+      state.pick(if picks_a { :favorite } else { :challenger })
     }
   })
 

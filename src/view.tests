@@ -250,6 +250,7 @@ test "an alphabet whose closest pair is exactly three pixels apart is saved with
 test "q asks first if the favorite isn't saved" {
   (keys, has_quit, files) = each(
     ("aq", true, 0),
+    ("aaq", true, 0),
     ("bsq", true, 1),
     ("bq", false, 0),
     ("bsbq", false, 1),
@@ -266,6 +267,97 @@ test "a save that fails says so, and doesn't quit" {
   var player = Player.new()
   expect player.press(each("bs", "bqs")).contains("Not saved")
   expect not player.session.has_quit() and player.state.has_unsaved_work()
+}
+
+const favorite_question = "Your favorite isn't saved"
+const picks_question = "Your latest picks aren't saved"
+
+// Goes back by the history's own keys. Generations count from 1, as they do on the screen.
+fn Player.go_back_to(edit self, generation: Int) {
+  keys = "h{up.repeat(@state.breeder.history.size - 1 - generation)}\r"
+  expect @press(keys).contains("Went back to generation {generation}.")
+}
+
+test "q asks about picks that going back left behind, and there s does nothing" {
+  var player = Player.new(seed: 7)
+  _ = player.press("bbbb")
+  player.go_back_to(1)
+  before = player.press("x")  // Any key clears the notice.
+  question = player.press("q")
+  expect question.contains(picks_question) and not question.contains("save and quit")
+  expect player.press("s") == question and not player.session.has_quit()
+  expect player.press(escape) == before and player.state.breeder.history.size == 6
+  expect player.press("qs") == question and not player.session.has_quit()
+  _ = player.press("q")
+  expect player.session.has_quit() and Fs.files.is_empty()
+}
+
+test "q asks about the picks since the last save, even if A is saved" {
+  var player = Player.new(seed: 7)
+  _ = player.press("bsbbb")
+  player.go_back_to(2)
+  expect is_on_disk(player.state.breeder.favorite)
+  expect player.press("q").contains(picks_question) and not player.session.has_quit()
+}
+
+test "q asks about an unsaved A before other picks, and not at all straight after a save" {
+  var player = Player.new(seed: 7)
+  _ = player.press("bbbb")
+  player.go_back_to(3)
+  expect player.press("q").contains(favorite_question)
+  _ = player.press(escape)
+  _ = player.press(each("sq", "qs"))
+  third = Alphabet.grow(player.state.breeder.history[2].genome)
+  expect player.session.has_quit() and Fs.files.size == 1 and is_on_disk(third)
+}
+
+test "q quits at once if nothing has been picked with b since the last save" {
+  (keys, generation) = each(("bsbs", 2), ("bbbsaa", 1))
+  var player = Player.new(seed: 7)
+  _ = player.press(keys)
+  player.go_back_to(generation)
+  _ = player.press("q")
+  expect player.session.has_quit()
+}
+
+test "keeping an unsaved A, or going back to one, isn't a pick to ask about" {
+  var player = Player.new(seed: 7)
+  _ = player.press("bbs")
+  player.go_back_to(2)
+  _ = player.press("a")
+  player.go_back_to(1)
+  _ = player.press("q")
+  expect player.session.has_quit()
+}
+
+test "an alphabet that's picked again counts, unless it's saved or the starting one" {
+  // With only the bars free, b goes to and fro between the plain alphabet and one other.
+  (keys, asks) = each(("bsbbb", false), ("bbs", false), ("bbsbb", true))
+  var player = Player.new()
+  _ = player.press("12345789{keys}")
+  expect player.state.breeder.favorite.genome == genome.plain
+  expect player.press("q").contains(picks_question) == asks
+  expect player.session.has_quit() != asks
+}
+
+test "after a save that failed, q still asks about the picks before it" {
+  Fs.free_bytes = 0
+  var player = Player.new(seed: 7)
+  expect player.press(each("bbs", "bbqs")).contains("Not saved")
+  player.go_back_to(1)
+  expect player.press("s").contains("Not saved")
+  expect player.press("q").contains(picks_question) and not player.session.has_quit()
+}
+
+test "the question about picks takes no other key, and Esc returns to an open history" {
+  var player = Player.new(seed: 7)
+  _ = player.press("bbb")
+  player.go_back_to(1)
+  before = player.press("h{up}")
+  question = player.press("q")
+  expect question.contains(picks_question) and player.press("abswh3 {up}\r") == question
+  expect player.press(escape) == before
+  expect player.press(up).contains("─ Generation 2 ─")
 }
 
 test "any keys leave two specimens that differ on the screen" (seed: u64, choices: [u8; 20]) {
@@ -317,6 +409,43 @@ test "in a long session, no key changes or loses what isn't its own" {
       is_quitting_anyway = before.is_confirming_quit and key == "q"
       expect is_quitting_anyway or now.favorite.genome == genome.plain or is_on_disk(now.favorite)
       player.session = ui.Session.new((80, 24))  // Carry on, to try more keys.
+    }
+  }
+}
+
+// Works out from the disk whether an alphabet would be lost.
+fn is_unsaved(font: Alphabet) -> Bool { font.genome != genome.plain and not is_on_disk(font) }
+
+test "in a long session, q asks exactly when A or a pick since the last save isn't on the disk" {
+  set_time_limit(120s)
+  seed = u64(each(0..8))
+  var player = Player.new(seed), rng = random.new(seed), picks = List<Alphabet>()
+
+  // With few traits free, the same alphabets keep coming up.
+  _ = player.press(each("", "1234578"))
+  for _ in 0..40 {
+    generations = player.state.breeder.history.size
+    match rng.below(6) {
+      0 => _ = player.press("a")
+      1 | 2 => {
+        picks.push(player.state.breeder.challenger)
+        _ = player.press("b")
+      }
+      3 => {
+        Fs.free_bytes = if rng.below(2) == 0 { 0 } else { 1_000_000 }
+        if player.press("s").contains("Saved A as") { picks.clear() }
+      }
+      else => if generations > 1 { player.go_back_to(1 + rng.below(min(generations - 1, 3))) }
+    }
+
+    var quitter = copy player
+    screen = quitter.press("q")
+    if is_unsaved(player.state.breeder.favorite) {
+      expect screen.contains(favorite_question) and not quitter.session.has_quit()
+    } else if picks.any(font => is_unsaved(font)) {
+      expect screen.contains(picks_question) and not quitter.session.has_quit()
+    } else {
+      expect quitter.session.has_quit()
     }
   }
 }
