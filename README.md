@@ -22,7 +22,7 @@ Run it in a terminal of 80 by 24. A larger one shows more text.
 |-|-|
 | `a`, `b` | Picks that specimen. |
 | `1` to `9` | Locks a trait at A's setting, or unlocks it. |
-| `h` | Opens the history. Choose an ancestor with the arrows, and press Enter to go back to it. |
+| `h` | Opens the history. Choose an ancestor with the arrows, and press Enter to go back to it. Enter is ignored in a terminal under 20 by 16, which has no room for the preview. |
 | `w` | Makes the changes wild again. |
 | Space | Shows more sample text. The character that changed most is always at the right. |
 | `s` | Saves A in the working folder as `alphabet-1.txt`, or under the next free number. |

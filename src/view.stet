@@ -18,6 +18,7 @@ const min_specimen_rows = 1 + line_rows
 const min_specimen_columns = 2 * cell_width
 
 const history_rows = 4
+const no_preview = "Enlarge the terminal to see this generation."
 
 pub fn show(edit state: App) {
   // Picking and going back only happen where a claim ties them to the screen.
@@ -141,20 +142,31 @@ fn browsing(edit state: App, index: Size) {
     chosen == index and every show_specimen(_, font, _, _, _) returned _ { font == ancestor }
   }
 
+  // Enter is only taken while that preview is laid out, with room for a line of text.
+  claim before App.go_back(_, _, ancestor) {
+    any show_specimen(_, font, _, _, height) returned _ { font == ancestor and height >= 9 }
+  }
+
   revived = state.breeder.revived(index)
   history = state.breeder.history
   caveat = if revived.genome == history[index].genome { "" } else { ", adjusted to your locks" }
-  ui.with_size(
-    (_, rows) => show_specimen("Generation {index + 1}{caveat}", revived, state.page, none, rows)
-  )
+  var is_previewed = false, preview_rows = 0
+  ui.with_size((columns, rows) => {
+    preview_rows = rows
+    if columns < min_specimen_columns or rows < min_specimen_rows { return ui.text(no_preview) }
 
-  trait_headings(state.breeder.locks)
+    show_specimen("Generation {index + 1}{caveat}", revived, state.page, none, rows)
+    is_previewed = true
+  })
+
+  // If the list leaves no row for that message, it takes the headings' place.
+  if preview_rows == 0 { ui.label(no_preview) } else { trait_headings(state.breeder.locks) }
   selected = ui.list("history", history.size, index, height: :fixed(history_rows), i => {
     trait_row("{i + 1}", history[i].genome, state.breeder.favorite.genome)
   })
 
   state.browsing = selected
-  if ui.is_pressed(:enter) { state.go_back(index, revived) }
+  if is_previewed and ui.is_pressed(:enter) { state.go_back(index, revived) }
   if ui.is_pressed(:escape) or ui.is_pressed(:char('h')) { state.browsing = none }
   ui.label("↑ ↓ choose   enter go back to it   esc cancel   space more text", style: muted)
 }

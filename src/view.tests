@@ -181,6 +181,67 @@ test "Enter brings back the pixels that the preview showed, and that generation'
   expect player.state.breeder.taste.step() == 7 - index / 4
 }
 
+test "with no room for the preview, it says so and ignores Enter until there is" {
+  var player = Player.new(seed: 7)
+  _ = player.press("bbh")
+  before = player.state.breeder
+  player.session.resize(each((80, 15), (19, 24), (80, 7), (80, 2)))
+  screen = player.press("")
+  expect screen.words().list().join(" ").contains("Enlarge the terminal to see this generation.")
+  expect player.press("\r") == screen and player.state.browsing == 1
+  expect player.state.breeder.history == before.history
+  expect player.state.breeder.challenger == before.challenger
+
+  player.session.resize((20, 16))
+  preview = player.press("")
+  expect player.press("\r").contains("Went back")
+  expect player.state.breeder.favorite.genome == before.history[1].genome
+  expect_sample(preview, row_under(preview, "─ Generation 2"), player.state.breeder.favorite, [
+    "gl",
+  ])
+}
+
+test "with no room for the preview, the arrows and Esc still work" {
+  var player = Player.new(seed: 7)
+  _ = player.press("bbh")
+  player.session.resize(each((80, 15), (19, 24), (80, 7)))
+  _ = player.press("\r{up}")
+  expect player.state.browsing == 0
+  _ = player.press(escape)
+  expect player.state.browsing is none and player.state.breeder.history.size == 3
+}
+
+test "an Enter that's typed ahead goes by the room that the preview would have" {
+  (size, generations) = each(((80, 15), 3), ((19, 24), 3), ((20, 16), 4))
+  (before_resize, after_resize) = each(("bb", "h\r"), ("bbh", "\r"))
+  var player = Player.new(seed: 7)
+  _ = player.press(before_resize)
+  player.session.resize(size)
+  _ = player.press(after_resize)
+  expect player.state.breeder.history.size == generations
+}
+
+test "at every size, Enter brings back the pixels that are on the screen, or does nothing" {
+  set_time_limit(120s)
+  var opened = Player.new(seed: 7)
+  _ = opened.press("bbh")
+  for columns in [0, 1, 10, 19, 20, 21, 80] {
+    for rows in 0..=24 {
+      var player = copy opened
+      player.session.resize((columns, rows))
+      screen = player.press("")
+      _ = player.press("\r")
+      if columns < 20 or rows < 16 {
+        expect player.state.browsing == 1 and player.state.breeder.history.size == 3
+      } else {
+        expect player.state.browsing is none and not screen.contains("Enlarge")
+        top = row_under(screen, "─ Generation 2")
+        expect_sample(screen, top, player.state.breeder.favorite, ["gl"])
+      }
+    }
+  }
+}
+
 test "s saves the favorite, and never over another file" {
   Fs.files["alphabet-2.txt"] = copy "mine".bytes
   var player = Player.new()
