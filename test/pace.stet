@@ -52,6 +52,9 @@ fn main() {
   // Wild picks, with square and black locked.
   _ = time_keys(7, "b23", "wa", limit)
 
+  // The same with bold and italic locked.
+  _ = time_keys(14, "b38", "wa", limit)
+
   // The preview of a distant ancestor, with square and script locked.
   _ = time_keys(2696, "bbbb29h{up}{up}", " ", limit)
 }
