@@ -71,6 +71,10 @@ none can skip these checks, and that no other check turns an alphabet away.
 - A pick is only taken after both specimens have been laid out, with a character in which they
   differ. If a specimen's area is at least 20 by 9, that character is drawn whole inside it, and
   nothing else in the specimen covers it.
+- Enter only goes back after that alphabet's preview has been laid out, in at least 9 rows.
+- Picking an unsaved B is remembered until a save succeeds, and nothing else makes the program forget
+  it. While it's remembered, or A is unsaved, `q` opens its question and doesn't quit. Otherwise it
+  quits at once.
 
 **Where the proofs stop**
 - The screen's proofs end at the calls that hand text to the terminal library. That each specimen
@@ -91,7 +95,9 @@ none can skip these checks, and that no other check turns an alphabet away.
 - The sample text's pages show every character.
 - A saved file's header names its traits, and a save takes the next free name, even if two are made
   at once.
-- `q` asks before it drops an unsaved favorite.
+- Which question `q` asks, that it appears, and what each key does in it. Ctrl-C doesn't ask.
+- Enter is ignored under 20 columns, and works from 20 by 16 up. A smaller terminal asks to be
+  enlarged.
 
 The tests try all 31,104 combinations of traits. 14,317 are legible enough to offer, and the tests
 check the three-pixel rule again on the saved text of each. They draw 12,650 different alphabets,
