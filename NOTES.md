@@ -4,35 +4,48 @@
 None.
 
 ## Rules that must always hold
-1. Every character fits the same cell and sits on the same baseline.
+1. Every character fits the same cell and sits on the same baseline, kept and hand-drawn ones too.
 2. A trait that I've locked never changes, even to keep characters apart. When I go back, the lock
    wins over the ancestor's setting.
 3. In every alphabet that I'm shown or can save, any two characters differ by at least three pixels,
-   with one moved sideways to where they overlap best.
+   however far one is moved sideways. That includes kept and hand-drawn ones.
 4. There's always a variation on offer, and it differs from A in at least one pixel that I can see
-   on the screen. The lock that would leave nothing to vary is refused.
+   on the screen. A keep, release or lock that would leave nothing to vary is refused.
 5. Changes get finer as my taste settles.
 6. I never lose an alphabet that I picked by going back, or one that I saved by saving again.
 7. A is my favorite so far, and B is a variation of it.
 8. `q` never drops an unsaved alphabet that I've picked since my last save without asking me first.
 9. A bold italic alphabet keeps every rule that the others do: the cell, the baseline, open bowls,
-   and three pixels between any two characters.
+   and three pixels between any two characters. The bowls and gaps that I draw are my business.
 10. Enter only brings back an alphabet whose preview is on the screen.
+11. A kept character never changes by a pixel until I release it, in A, B, previews or saves.
+12. Any file that the toy saves opens again with the same traits, pixels and kept characters.
+13. A file that I open is never changed or repaired.
 
 ## Other rules
 - A variation is at most 7 notches from the favorite at first. That falls by one for every two picks
   of A or four of B, down to 1. It's exceeded only if nothing legible is that near.
 - Within that limit, every legible variation comes up for a pick before any comes round again.
-  Settings that draw the same pixels count as one variation.
+  Settings that show the same pixels, with kept characters in place, count as one variation.
 - Locking a trait gives B that setting too, even if that makes it one that has already come up. B is
   replaced if it would then be illegible, or just like A.
 - Unlocking keeps B, unless it's beyond the limit on change. Then B is chosen again.
 - A lock holds a trait's setting, and not its pixels. A crowded character, such as a bold m, may be
   condensed, thinned, left upright or have its serifs trimmed.
 - A heavy m and w stay upright in a leaning or an italic alphabet, while the other characters slant.
-- Going back adds the ancestor as a new generation, unless it's already the favorite, and restores
-  how fine the changes were then. If the locks would make it illegible, the nearest legible alphabet
-  comes back, as the preview shows.
+- After `k`, keys other than a lowercase letter, a digit, Esc and Ctrl-C leave the question open.
+- Keeping a character isn't a new generation. B takes it too, and is chosen again if it's then
+  illegible or just like A, or if it's beyond the limit and the keep makes a nearer one legible.
+- Releasing redraws the character from A's traits, which is a new generation if its pixels change.
+  B is chosen again. If A would be illegible, nothing changes, and the first fault found is named.
+- Kept characters are listed under the specimens, from 24 rows up. In the history, that line takes
+  one of the list's four rows.
+- Going back restores the ancestor's pixels and how fine the changes were then, but my present locks
+  and kept characters win. Any other character that the ancestor's own traits don't draw is kept
+  again. It's a new generation, unless both its settings and its pixels are the favorite's.
+- If that would be illegible, the nearest legible settings come back, as the preview shows. If there
+  are none, or nothing would be left to vary, "This generation can't come back" replaces the preview,
+  and Enter is ignored.
 - Picks are ignored while the terminal is too small for both specimens (under 20 by 23).
 - Where there's no room for the history's preview (under 20 by 16), it says "Enlarge the terminal to
   see this generation.", as far as that fits, and Enter is ignored. The arrows and Esc still work.
@@ -40,6 +53,10 @@ None.
 - Otherwise, if an alphabet that I've picked with `b` since my last save (or since the start) is
   unsaved, `q` asks "Your latest picks aren't saved", and there `s` does nothing. In either question,
   `q` quits anyway and Esc stays. Straight after a save that succeeded, `q` quits at once.
-- An alphabet is unsaved until one with its nine settings has been saved in this session. The starting
-  alphabet never counts as unsaved, and a save that failed isn't a save.
-- The history lasts for one session, and a saved file can't be loaded again.
+- An alphabet is unsaved unless both its settings and its pixels match the starting alphabet, or one
+  saved in this session. Which characters are kept doesn't count. A save that failed isn't a save.
+- An opened file is the starting alphabet and generation 1, with no locks and a limit of 3 notches.
+  The history lasts for one session.
+- A file has to be in the saved form, apart from Windows line ends and missing or extra line ends at
+  the end. So a `kept` line lists at least one character, each once, in the grids' order. Only a
+  file's first fault is reported.
