@@ -1,5 +1,5 @@
 // A whole alphabet that's fit to offer. `Alphabet.grow` is the only way to get one.
-import ./anatomy { contrast, pixels_apart, silhouette }
+import ./anatomy { has_contrast, pixels_apart, silhouette }
 import ./genome { Genome }
 import ./glyph { Glyph, baseline_row, cell_height }
 import ./skeleton { characters, is_listed_once }
@@ -18,7 +18,7 @@ pub type Alphabet { pub readonly genome: Genome, pub readonly glyphs: List<Glyph
   claim every i in 0..@glyphs.size {
     every j in 0..i { @glyphs[i] != @glyphs[j] }
   }
-  // Any two are at least three pixels apart, even with one moved sideways.
+  // Any two are at least three pixels apart, however far one is moved sideways.
   claim every i in 0..@glyphs.size {
     every j in 0..i { are_apart(@glyphs[j], @glyphs[i]) }
   }
@@ -39,7 +39,7 @@ spec fn are_apart(a: Glyph, b: Glyph) -> Bool {
     prove if a == b { pixels_apart(a, b, 0) == 0 }
   }
 
-  every shift in -2..=2 { pixels_apart(a, b, shift) >= 3 }
+  every shift in -9..=9 { pixels_apart(a, b, shift) >= 3 }
 }
 
 // Why a genome can't be offered.
@@ -99,7 +99,7 @@ fn inspect(glyphs: [Glyph]) {
     char = characters[i]
     if not is_on_baseline(char, drawn) { fail Flaw.off_baseline(char) }
     for j in 0..i {
-      if contrast(silhouettes[j], silhouettes[i]) < min_contrast {
+      if not has_contrast(silhouettes[j], silhouettes[i], min_contrast) {
         fail Flaw.too_alike(characters[j], char)
       }
     }

@@ -46,8 +46,9 @@ pub fn stacked_strokes(drawn: Glyph) -> Int {
   most
 }
 
-// How many pixels differ, once `b` has been moved `shift` columns to the right. The columns go two
-// past each side, so ink that's moved out of the cell still counts.
+// How many pixels differ, once `b` has been moved `shift` columns to the right. The columns go nine
+// past each side, so ink that's moved out of the cell still counts. At nine the two glyphs are
+// clear of each other, so there's no need to move one further.
 pub spec fn pixels_apart(a: Glyph, b: Glyph, shift: Int) -> Int {
   opaque
 
@@ -57,14 +58,15 @@ pub spec fn pixels_apart(a: Glyph, b: Glyph, shift: Int) -> Int {
 }
 
 spec fn pixels_apart_in_row(a: Glyph, b: Glyph, shift: Int, row: Int) -> Int {
-  range_list(-2, ink_width + 2)
+  range_list(-9, ink_width + 9)
     .count(column => a.is_inked(column, row) != b.is_inked(column - shift, row))
 }
 
 // Each of a glyph's rows as bits. An alphabet has 630 pairs to compare, which is too slow to do a
 // pixel at a time.
-pub type Silhouette { rows: [u16; cell_height], pub readonly drawn: ProofOnly<Glyph> }
+pub type Silhouette { rows: [u16; cell_height], ink: Int, pub readonly drawn: ProofOnly<Glyph> }
   claim every row in 0..cell_height { is_packed(@rows[row], @drawn.rows[row]) }
+  claim @ink == @rows.sum(bits => Int(bits).count_ones())
 
 spec fn is_packed(bits: u16, pixels: [Bool]) -> Bool {
   every column in 0..16 {
@@ -77,7 +79,7 @@ pub fn silhouette(drawn: Glyph) -> Silhouette {
 
   var rows = [u16(0); cell_height]
   for row, pixels in drawn.rows { rows[row] = packed(pixels) }
-  Silhouette { rows, drawn: proof_only(drawn) }
+  Silhouette { rows, ink: rows.sum(bits => Int(bits).count_ones()), drawn: proof_only(drawn) }
 }
 
 fn packed(pixels: [Bool; ink_width]) -> u16 {
@@ -91,26 +93,54 @@ fn packed(pixels: [Bool; ink_width]) -> u16 {
   bits
 }
 
-// Counts the pixels that tell two glyphs apart. A reader doesn't notice that a character sits a
-// little to one side, so this takes their closest overlap.
-pub fn contrast(a: Silhouette, b: Silhouette) -> Int {
-  claim if a.drawn == b.drawn { result == 0 }
-  claim every shift in -2..=2 { result <= pixels_apart(a.drawn, b.drawn, shift) }
-  claim any shift in -2..=2 { result == pixels_apart(a.drawn, b.drawn, shift) }
+// Whether at least this many pixels tell two glyphs apart.
+pub fn has_contrast(a: Silhouette, b: Silhouette, pixels: Int) -> Bool {
+  claim result == every shift in -9..=9 { pixels_apart(a.drawn, b.drawn, shift) >= pixels }
 
-  var least = difference(a, b, -2)
-  for shift in -1..3 {
-    invariant every tried in -2..shift { least <= pixels_apart(a.drawn, b.drawn, tried) }
-    invariant any tried in -2..shift { least == pixels_apart(a.drawn, b.drawn, tried) }
+  // No move makes up for a difference in ink, and that settles most pairs.
+  prove every shift in -9..=9 {
+    pixels_apart(a.drawn, b.drawn, shift) >= (a.ink - b.ink).abs()
+  } by {
+    extra_ink_differs(a, b, shift)
+  }
+
+  (a.ink - b.ink).abs() >= pixels or contrast(a, b) >= pixels
+}
+
+proof fn extra_ink_differs(a: Silhouette, b: Silhouette, shift: Int) {
+  require -9 <= shift <= 9
+  claim pixels_apart(a.drawn, b.drawn, shift) >= (a.ink - b.ink).abs()
+
+  prove every row in 0..cell_height {
+    pixels_apart_in_row(a.drawn, b.drawn, shift, row)
+      >= (Int(a.rows[row]).count_ones() - Int(b.rows[row]).count_ones()).abs()
+  } by {
+    bits_are_pixels(a.rows[row], b.rows[row], a.drawn, b.drawn, shift, row)
+  }
+}
+
+// Counts the pixels that tell two glyphs apart. A reader doesn't notice that a character sits to
+// one side, so this takes their closest overlap.
+fn contrast(a: Silhouette, b: Silhouette) -> Int {
+  claim if a.drawn == b.drawn { result == 0 }
+  claim every shift in -9..=9 { result <= pixels_apart(a.drawn, b.drawn, shift) }
+  claim any shift in -9..=9 { result == pixels_apart(a.drawn, b.drawn, shift) }
+
+  var least = difference(a, b, -ink_width)
+  for shift in 1 - ink_width..ink_width + 1 {
+    invariant every tried in -9..shift { least <= pixels_apart(a.drawn, b.drawn, tried) }
+    invariant least >= 0
+    invariant any tried in -9..shift { least == pixels_apart(a.drawn, b.drawn, tried) }
 
     least = min(least, difference(a, b, shift))
   }
 
+  prove 0 <= least <= pixels_apart(a.drawn, b.drawn, 0)
   least
 }
 
 fn difference(a: Silhouette, b: Silhouette, shift: Int) -> Int {
-  require -2 <= shift <= 2
+  require -9 <= shift <= 9
   claim result == pixels_apart(a.drawn, b.drawn, shift)
 
   var count = 0
@@ -123,18 +153,20 @@ fn difference(a: Silhouette, b: Silhouette, shift: Int) -> Int {
 }
 
 fn differing_bits(a: u16, b: u16, shift: Int) -> Int {
-  require -2 <= shift <= 2
+  require -9 <= shift <= 9
   claim if a < 512 and b < 512 {
-    result == range_list(-2, ink_width + 2)
+    result == range_list(-9, ink_width + 9)
       .count(column => has_bit(a, column) != has_bit(b, column - shift))
   }
+
+  claim if a < 512 and b < 512 { result >= (Int(a).count_ones() - Int(b).count_ones()).abs() }
 
   // Only ever shifting bits up means that ink which leaves the cell still counts.
   ((Int(a) << max(-shift, 0)) ^ (Int(b) << max(shift, 0))).count_ones()
 }
 
 proof fn bits_are_pixels(x: u16, y: u16, a: Glyph, b: Glyph, shift: Int, row: Int) {
-  require -2 <= shift <= 2,
+  require -9 <= shift <= 9,
     0 <= row < cell_height,
     is_packed(x, a.rows[row]),
     is_packed(y, b.rows[row])
@@ -143,7 +175,7 @@ proof fn bits_are_pixels(x: u16, y: u16, a: Glyph, b: Glyph, shift: Int, row: In
   // Neither has a bit beyond the glyph's nine columns.
   prove x < 512
   prove y < 512
-  prove every column in -4..13 { has_bit(x, column) == a.is_inked(column, row) }
+  prove every column in -18..27 { has_bit(x, column) == a.is_inked(column, row) }
 }
 
 // Heavy strokes can fill a counter or run together, and serifs can close a gap that should be open.

@@ -33,6 +33,16 @@ test "contrast ignores a move to one side" {
   expect contrast(a, b) == 2 and contrast(b, a) == 2
 }
 
+test "contrast ignores a move of any length" {
+  var a = Glyph { rows: [[false; ink_width]; cell_height] }, b = copy a
+  (a_column, b_column) = (each(0..ink_width), each(0..ink_width))
+  for row in 5..13 {
+    (a.rows[row][a_column], b.rows[row][b_column]) = (true, true)
+  }
+
+  expect contrast(silhouette(a), silhouette(b)) == 0
+}
+
 test "ink that's moved past the edge of the cell still counts" {
   wide = silhouette(drawing("#.......#"))
   expect difference(wide, wide, each(-2, -1, 1, 2)) == 4
