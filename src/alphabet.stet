@@ -78,16 +78,6 @@ pub fn Alphabet.glyph(self, char: Char) -> Glyph? {
   @glyphs[try characters.find(char)]
 }
 
-// Lists the genomes that draw these very pixels, including its own. Small bowls look the same
-// whether they're round or oval. A test checks that twins are never more than a notch apart.
-pub fn Alphabet.twins(self) -> List<Genome> {
-  [@genome] + @genome.neighbors().filter(neighbor => @is_drawn_by(neighbor))
-}
-
-fn Alphabet.is_drawn_by(self, genome: Genome) -> Bool {
-  characters.all(char => typeface.draw(genome, char) == @glyph(char))
-}
-
 fn inspect(glyphs: [Glyph]) {
   require glyphs.size == characters.size
   claim succeeds == every i in 0..glyphs.size {

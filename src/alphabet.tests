@@ -2,6 +2,7 @@ import crc
 import ./genome { Locks, Trait, plain }
 import ./grids as saved
 import ./helpers { close_pairs }
+import ./seen { Seen }
 
 fn inspect_with(char: Char, replacement: Glyph) {
   var glyphs = Alphabet.grow(plain).glyphs
@@ -108,7 +109,7 @@ test "all that are offered keep any two characters apart, and none of those is l
   expect illegible == 0
 }
 
-test "an alphabet's twins are exactly the genomes that draw its pixels" {
+test "an alphabet counts as seen under exactly the genomes that draw its pixels" {
   set_time_limit(300s)
   var by_pixels = Map<List<Glyph>, List<Alphabet>>()
   for traits in plain.variations(Locks {}) {
@@ -117,9 +118,12 @@ test "an alphabet's twins are exactly the genomes that draw its pixels" {
   }
 
   expect by_pixels.size == 12_650
+  var seen = Seen.new(), picks = 0
   for _, alike in by_pixels {
-    genomes = Set.of(alike.map(font => font.genome))
-    for font in alike { expect Set.of(font.twins()) == genomes }
+    for font in alike { expect seen.last_pick(font) == 0 }
+    seen.record_pick(alike[0], alike[0])
+    picks += 1
+    for font in alike { expect seen.last_pick(font) == picks }
   }
 }
 

@@ -82,7 +82,7 @@ pub fn silhouette(drawn: Glyph) -> Silhouette {
   Silhouette { rows, ink: rows.sum(bits => Int(bits).count_ones()), drawn: proof_only(drawn) }
 }
 
-fn packed(pixels: [Bool; ink_width]) -> u16 {
+pub fn packed(pixels: [Bool; ink_width]) -> u16 {
   claim is_packed(result, pixels)
 
   var bits: u16 = 0

@@ -4,6 +4,7 @@ import ./alphabet { Alphabet }
 import ./genome { Genome, Locks, Trait, notches, trait_count }
 import ./nursery { Nursery }
 import ./search { is_near_enough, is_variation, surely }
+import ./seen { Seen }
 import ./taste { Choice, Taste }
 
 // A favorite, and how settled her taste was when it became one.
@@ -16,9 +17,7 @@ pub type Breeder {
   pub readonly locks: Locks = Locks {},
   // Every favorite so far, oldest first.
   pub readonly history: List<Generation>,
-  picks: Int = 0,
-  // The number of the last pick that each genome's pixels took part in.
-  last_shown: Map<Genome, Int>,
+  seen: Seen,
   nursery: Nursery,
   rng: Rng,
 }
@@ -65,24 +64,17 @@ pub fn Breeder.new(seed: u64) -> Breeder {
   claim every which: Trait { not result.locks.has(which) }
   claim result.taste.step() == 7
 
-  var nursery = Nursery.new(), rng = random.new(seed)
+  var seen = Seen.new(), nursery = Nursery.new(), rng = random.new(seed)
   favorite = plain_alphabet
 
   // There's at least one variation to find.
   prove is_bold_different
   prove is_variation(bold_alphabet, favorite, Locks {})
-  challenger =
-    surely(search.challenger(favorite, Locks {}, taste.wildest_step, Map(), edit nursery, edit rng))
+  challenger = surely(
+    search.challenger(favorite, Locks {}, taste.wildest_step, edit seen, edit nursery, edit rng)
+  )
   first = Generation { genome: favorite.genome, taste: Taste.new() }
-  Breeder {
-    favorite,
-    challenger,
-    taste: first.taste,
-    history: [first],
-    last_shown: Map(),
-    nursery,
-    rng,
-  }
+  Breeder { favorite, challenger, taste: first.taste, history: [first], seen, nursery, rng }
 }
 
 pub fn Breeder.pick(edit self, choice: Choice) {
@@ -90,8 +82,7 @@ pub fn Breeder.pick(edit self, choice: Choice) {
   claim @taste.step() <= (old @taste).step()
   claim @taste == (old @taste).settled(choice)
 
-  @picks += 1
-  for shown in @favorite.twins() + @challenger.twins() { @last_shown[shown] = @picks }
+  @seen.record_pick(@favorite, @challenger)
   @offer(if choice is :favorite { @favorite } else { @challenger }, @taste.settled(choice))
 }
 
@@ -123,7 +114,7 @@ pub fn Breeder.lock(edit self, which: Trait) {
   adjusted = @challenger.genome.changed(which, @favorite.genome.get(which))
   proof genome.sharing_a_setting_is_no_further(@challenger.genome, @favorite.genome, which)
   @challenger = search.first_unlike([adjusted], @favorite, edit @nursery)
-    else search.challenger(@favorite, locks, @taste.step(), @last_shown, edit @nursery, edit @rng)
+    else search.challenger(@favorite, locks, @taste.step(), edit @seen, edit @nursery, edit @rng)
     else fail NothingToVary {}
   @locks = locks
 }
@@ -139,7 +130,7 @@ pub fn Breeder.unlock(edit self, which: Trait) {
   // If the locks had left nothing legible within the step, there may be something now.
   if @challenger.genome.distance(@favorite.genome) > @taste.step() {
     @challenger = surely(
-      search.challenger(@favorite, @locks, @taste.step(), @last_shown, edit @nursery, edit @rng)
+      search.challenger(@favorite, @locks, @taste.step(), edit @seen, edit @nursery, edit @rng)
     )
   }
 }
@@ -187,7 +178,7 @@ fn Breeder.offer(edit self, take favorite: Alphabet, taste: Taste) {
   // The last pair differ, so they can't both look like this one.
   prove is_variation(@favorite, favorite, @locks) or is_variation(@challenger, favorite, @locks)
   @challenger =
-    surely(search.challenger(favorite, @locks, taste.step(), @last_shown, edit @nursery, edit @rng))
+    surely(search.challenger(favorite, @locks, taste.step(), edit @seen, edit @nursery, edit @rng))
   if favorite.genome != @favorite.genome {
     @history.push(Generation { genome: favorite.genome, taste })
   }

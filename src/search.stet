@@ -4,6 +4,7 @@ import random { Rng }
 import ./alphabet { Alphabet }
 import ./genome { Genome, Locks, notches }
 import ./nursery { Nursery }
+import ./seen { Seen }
 
 // It could be offered beside this favorite.
 pub spec fn is_variation(font: Alphabet, favorite: Alphabet, locks: Locks) -> Bool {
@@ -25,7 +26,7 @@ pub fn challenger(
   favorite: Alphabet,
   locks: Locks,
   step: Int,
-  last_shown: Map<Genome, Int>,
+  edit seen: Seen,
   edit nursery: Nursery,
   edit rng: Rng,
 ) -> Alphabet? {
@@ -40,7 +41,7 @@ pub fn challenger(
   rng.shuffle(edit candidates)
   candidates.sort_by(candidate => {
     distance = candidate.distance(favorite.genome)
-    (max(distance, step), last_shown.get(candidate) else 0, -distance)
+    (max(distance, step), -distance)
   })
 
   // The near ones come first, and no variation is missing.
@@ -54,7 +55,20 @@ pub fn challenger(
     if is_variation(other, favorite, locks) { candidates.has(other.genome) }
   }
 
-  first_unlike(candidates, favorite, edit nursery)
+  var best = try first_unlike(candidates, favorite, edit nursery)
+  var best_pick = seen.last_pick(best)
+  limit = max(step, best.genome.distance(favorite.genome))
+  for candidate in candidates {
+    invariant is_variation(best, favorite, locks) and notches(best.genome, favorite.genome) <= limit
+
+    if best_pick == 0 or candidate.distance(favorite.genome) > limit { break }
+    if seen.known_last_pick(candidate) is some(known) and known >= best_pick { continue }
+    grown = first_unlike([candidate], favorite, edit nursery) else continue
+    pick = seen.last_pick(grown)
+    if pick < best_pick { (best, best_pick) = (grown, pick) }
+  }
+
+  best
 }
 
 // Finds the legible alphabet that's nearest to `target`, among those that share the favorite's
