@@ -2,6 +2,7 @@
 import ./anatomy { has_contrast, pixels_apart, silhouette }
 import ./genome { Genome }
 import ./glyph { Glyph, baseline_row, cell_height }
+import ./kept { Kept }
 import ./skeleton { characters, is_listed_once }
 import ./typeface
 
@@ -9,11 +10,21 @@ import ./typeface
 const min_contrast = 3
 
 // `glyphs` is in the order of `characters`.
-pub type Alphabet { pub readonly genome: Genome, pub readonly glyphs: List<Glyph> }
+pub type Alphabet {
+  pub readonly genome: Genome,
+  pub readonly kept: Kept,
+  pub readonly glyphs: List<Glyph>,
+}
   claim @glyphs.size == characters.size
-  // Its traits decide its pixels.
+  // A kept character has its kept pixels, and the traits decide the rest.
   claim @genome.is_on_scale()
-  claim every i in 0..@glyphs.size { typeface.draw(@genome, characters[i]) == @glyphs[i] }
+  claim every i in 0..@glyphs.size {
+    if @kept.glyphs[i] is some(own) {
+      @glyphs[i] == own
+    } else {
+      typeface.draw(@genome, characters[i]) == @glyphs[i]
+    }
+  }
   // No two characters are drawn identically.
   claim every i in 0..@glyphs.size {
     every j in 0..i { @glyphs[i] != @glyphs[j] }
@@ -45,26 +56,28 @@ spec fn are_apart(a: Glyph, b: Glyph) -> Bool {
 // Why a genome can't be offered.
 pub type Flaw = cramped(Char) | off_baseline(Char) | too_alike(Char, Char)
 
-pub fn Alphabet.grow(genome: Genome) -> Alphabet {
+pub fn Alphabet.grow(genome: Genome, kept: Kept = Kept.new()) -> Alphabet {
   proved require genome.is_on_scale()
-  claim if succeeds { result.genome == genome }
+  claim if succeeds { result.genome == genome and result.kept == kept }
 
   // It refuses nothing that keeps the rules above. So a claim about every Alphabet is about exactly
   // those that can be grown.
   claim every font: Alphabet {
-    if font.genome == genome { succeeds and result == font }
+    if font.genome == genome and font.kept == kept { succeeds and result == font }
   }
 
   var glyphs = List<Glyph>()
   for done, char in characters {
     invariant glyphs.size == done
-    invariant every i in 0..done { typeface.draw(genome, characters[i]) == glyphs[i] }
+    invariant every i in 0..done {
+      (kept.glyphs[i] else typeface.draw(genome, characters[i])) == glyphs[i]
+    }
 
-    glyphs.push(typeface.draw(genome, char) else fail Flaw.cramped(char))
+    glyphs.push(kept.glyphs[done] else typeface.draw(genome, char) else fail Flaw.cramped(char))
   }
 
   inspect(glyphs)
-  Alphabet { genome, glyphs }
+  Alphabet { genome, kept, glyphs }
 }
 
 // Returns none for a character that isn't in the alphabet, such as a space.

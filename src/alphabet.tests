@@ -1,7 +1,7 @@
 import crc
 import ./genome { Locks, Trait, plain }
 import ./grids as saved
-import ./helpers { close_pairs }
+import ./helpers { close_pairs, index_of, kept_from }
 import ./seen { Seen }
 
 fn inspect_with(char: Char, replacement: Glyph) {
@@ -55,6 +55,26 @@ test "a character that floats, sinks or has lost its tail is refused" {
   sinking.rows[13][1] = true
   expect inspect_with('n', each(floating, sinking)) fails :off_baseline('n')
   expect inspect_with('p', plain_glyph('z')) fails :off_baseline('p')
+}
+
+test "kept characters have their own pixels, and the traits draw the rest" {
+  (light, bold) = (Alphabet.grow(plain), Alphabet.grow(plain.changed(:weight, 1)))
+  mixed = Alphabet.grow(plain, kept_from(bold, "m0"))
+  for char in characters {
+    expect mixed.glyph(char) == if char is 'm' | '0' { bold.glyph(char) } else { light.glyph(char) }
+  }
+}
+
+test "an alphabet is judged with its kept characters in place" {
+  (short, cramped) = (plain.changed(:reach, 0), plain.changed(:height, 0).changed(:bars, 1))
+  expect Alphabet.grow(short) fails :too_alike('h', 'n')
+  expect Alphabet.grow(short, kept_from(Alphabet.grow(plain), "h")) succeeds
+  expect Alphabet.grow(cramped) fails :cramped(_)
+  expect Alphabet.grow(cramped, kept_from(Alphabet.grow(plain), "aesz")) succeeds
+  expect Alphabet.grow(plain, Kept.new().changed(index_of('c'), plain_glyph('o'))) fails :too_alike(
+    'c',
+    'o',
+  )
 }
 
 test "every alphabet that can be offered keeps the rules, and every setting is in plenty of them" {

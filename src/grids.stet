@@ -29,6 +29,8 @@ pub fn text(font: Alphabet) -> Text {
 fn header(font: Alphabet) -> Text {
   var out = "cell: {cell_width} x {cell_height}\nbaseline: under row {baseline_row + 1}\n"
   for which in Trait.all { out.add("{which.name}: {font.genome.label(which)}\n") }
+  names = font.kept.names()
+  if not names.is_empty() { out.add("kept: {names}\n") }
   out
 }
 

@@ -1,6 +1,7 @@
 import system { FakeDisk }
 import tasks
 import ./genome { plain }
+import ./helpers { kept_from }
 
 with Fs, Disk, FileInfo, FileControl = FakeDisk.new()
 
@@ -35,6 +36,12 @@ test "the header lists the cell, and this alphabet's setting of every trait" {
     "slant: upright",
     "forms: script",
   ]
+}
+
+test "kept characters are listed after the forms, in the grids' order" {
+  font = Alphabet.grow(plain)
+  expect text(Alphabet.grow(plain, kept_from(font, "0lg")))
+    == text(font).replace("forms: book\n", "forms: book\nkept: gl0\n")
 }
 
 test "two saves at once, on a disk that may fail, each keep their own file and spoil no other" {

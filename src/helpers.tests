@@ -1,10 +1,24 @@
-// Measures an alphabet from its text grids, as a user would. It shares no code with the program's
-// own count of pixels, so that one slip can't fool both.
+// What the tests of several modules share.
+import ./alphabet { Alphabet }
+import ./kept { Kept }
+import ./skeleton { characters }
+
+pub fn index_of(char: Char) -> Size {
+  characters.find(char) else panic("{char} isn't in the alphabet")
+}
+
+// Keeps these characters at this alphabet's pixels.
+pub fn kept_from(font: Alphabet, names: Str) -> Kept {
+  var kept = Kept.new()
+  for char in names.chars { kept = kept.changed(index_of(char), font.glyph(char)) }
+  kept
+}
 
 // A character's name, each of its rows as bits, and how many pixels of ink it has.
 type Drawing { name: Text, rows: List<Int>, ink: Int }
 
-// Lists the pairs in a saved file that are under three pixels apart, each as in "bh 1".
+// Lists the pairs in a saved file that are under three pixels apart, each as in "bh 1". It
+// shares no code with the program's own count of pixels, so that one slip can't fool both.
 pub fn close_pairs(saved: Str) -> List<Text> {
   drawings = saved.split_text("\n\n").list()[1..].map(section => read_drawing(section))
   expect drawings.size == 36
