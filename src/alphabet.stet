@@ -56,6 +56,14 @@ spec fn are_apart(a: Glyph, b: Glyph) -> Bool {
 // Why a genome can't be offered.
 pub type Flaw = cramped(Char) | off_baseline(Char) | too_alike(Char, Char)
 
+// Whether a character that's at fault is kept.
+pub fn Flaw.involves(self, kept: Kept) -> Bool {
+  match self {
+    :cramped(char) | :off_baseline(char) => kept.has(char)
+    :too_alike(a, b) => kept.has(a) or kept.has(b)
+  }
+}
+
 pub fn Alphabet.grow(genome: Genome, kept: Kept = Kept.new()) -> Alphabet {
   proved require genome.is_on_scale()
   claim if succeeds { result.genome == genome and result.kept == kept }
@@ -64,6 +72,13 @@ pub fn Alphabet.grow(genome: Genome, kept: Kept = Kept.new()) -> Alphabet {
   // those that can be grown.
   claim every font: Alphabet {
     if font.genome == genome and font.kept == kept { succeeds and result == font }
+  }
+
+  // A flaw in what the traits draw stays until a character that's at fault is kept.
+  claim every font: Alphabet {
+    if fails Flaw(flaw) and font.genome == genome {
+      flaw.involves(kept) or flaw.involves(font.kept)
+    }
   }
 
   var glyphs = List<Glyph>()
@@ -80,6 +95,14 @@ pub fn Alphabet.grow(genome: Genome, kept: Kept = Kept.new()) -> Alphabet {
   Alphabet { genome, kept, glyphs }
 }
 
+// Keeps one more character, at the pixels that it has now.
+pub fn Alphabet.keeping(self, index: Size) -> Alphabet {
+  require index < characters.size
+  claim result.matches(self) and result.kept == @kept.changed(index, @glyphs[index])
+
+  Alphabet { genome: @genome, kept: @kept.changed(index, @glyphs[index]), glyphs: @glyphs }
+}
+
 // Returns none for a character that isn't in the alphabet, such as a space.
 pub fn Alphabet.glyph(self, char: Char) -> Glyph? {
   claim every i in 0..characters.size {
@@ -89,6 +112,13 @@ pub fn Alphabet.glyph(self, char: Char) -> Glyph? {
   }
 
   @glyphs[try characters.find(char)]
+}
+
+// Whether both its settings and its pixels match. Which characters are kept doesn't count.
+pub fn Alphabet.matches(self, other: Alphabet) -> Bool {
+  claim result == (@genome == other.genome and @glyphs == other.glyphs)
+
+  @genome == other.genome and @glyphs == other.glyphs
 }
 
 fn inspect(glyphs: [Glyph]) {

@@ -5,10 +5,11 @@ import ./genome { Genome, Locks, Trait, notches, trait_count }
 import ./nursery { Nursery }
 import ./search { is_near_enough, is_variation, surely }
 import ./seen { Seen }
+import ./skeleton { characters }
 import ./taste { Choice, Taste }
 
 // A favorite, and how settled her taste was when it became one.
-pub data Generation { genome: Genome, taste: Taste }
+pub data Generation { font: Frozen<Alphabet>, taste: Taste }
 
 pub type Breeder {
   pub readonly favorite: Alphabet,
@@ -34,18 +35,29 @@ pub type Breeder {
   }
   // Nothing else touches the locks at all, apart from locking.
   claim every method except [lock, unlock] { @locks == old @locks }
+  // They agree on each kept character, and it has the same pixels until it's released.
+  claim @favorite.kept == @challenger.kept
+  claim every method {
+    every i in 0..characters.size {
+      if (old @favorite).kept.glyphs[i] is some(own) {
+        @favorite.kept.glyphs[i] == own
+          and @favorite.glyphs[i] == own
+          and @challenger.glyphs[i] == own
+      }
+    }
+  }
   // The history ends with the favorite, and nothing is ever removed from it or changed in it.
-  claim @history.size > 0 and @history[@history.size - 1].genome == @favorite.genome
+  claim @history.size > 0 and @history[@history.size - 1].font.matches(@favorite)
   claim every method {
     @history.size >= (old @history).size
       and every i in 0..(old @history).size { @history[i] == (old @history)[i] }
   }
   // Each new favorite adds one generation, which has the taste of that moment.
   claim every method {
-    if @favorite.genome == (old @favorite).genome {
+    if @favorite.matches(old @favorite) {
       @history == old @history
     } else {
-      @history == old @history + [Generation { genome: @favorite.genome, taste: @taste }]
+      @history == old @history + [Generation { font: Frozen.of(@favorite), taste: @taste }]
     }
   }
 
@@ -73,7 +85,7 @@ pub fn Breeder.new(seed: u64) -> Breeder {
   challenger = surely(
     search.challenger(favorite, Locks {}, taste.wildest_step, edit seen, edit nursery, edit rng)
   )
-  first = Generation { genome: favorite.genome, taste: Taste.new() }
+  first = Generation { font: Frozen.of(favorite), taste: Taste.new() }
   Breeder { favorite, challenger, taste: first.taste, history: [first], seen, nursery, rng }
 }
 
@@ -135,11 +147,40 @@ pub fn Breeder.unlock(edit self, which: Trait) {
   }
 }
 
+// Keeps a character at the favorite's pixels. The challenger takes it too, and is replaced if that
+// leaves it illegible or just like the favorite.
+pub fn Breeder.keep(edit self, index: Size) {
+  require index < characters.size
+  claim @taste == old @taste and @history == old @history
+  claim if succeeds {
+    @favorite == (old @favorite).keeping(index)
+  } else {
+    @favorite == old @favorite and @challenger == old @challenger
+  }
+
+  // It's only refused if it would leave nothing to vary.
+  claim every other: Alphabet {
+    if is_variation(other, (old @favorite).keeping(index), @locks) { succeeds }
+  }
+
+  favorite = @favorite.keeping(index)
+  fresh = search.challenger(favorite, @locks, @taste.step(), edit @seen, edit @nursery, edit @rng)
+    else fail NothingToVary {}
+  adjusted = search.first_unlike([@challenger.genome], favorite, edit @nursery) else fresh
+
+  // If nothing was legible within the step, keeping this character may have made something nearer
+  // so.
+  limit = max(@taste.step(), fresh.genome.distance(favorite.genome))
+  @challenger = if adjusted.genome.distance(favorite.genome) <= limit { adjusted } else { fresh }
+  @favorite = favorite
+}
+
 // It's as near to that generation as the locks allow.
 pub spec fn Breeder.is_revival(self, index: Size, font: Alphabet) -> Bool {
   index < @history.size and @locks.allow(@favorite.genome, font.genome) and every other: Alphabet {
     if @locks.allow(@favorite.genome, other.genome) {
-      notches(font.genome, @history[index].genome) <= notches(other.genome, @history[index].genome)
+      notches(font.genome, @history[index].font.genome)
+        <= notches(other.genome, @history[index].font.genome)
     }
   }
 }
@@ -147,7 +188,7 @@ pub spec fn Breeder.is_revival(self, index: Size, font: Alphabet) -> Bool {
 // Returns an ancestor as it would come back, with the traits that are locked now.
 pub fn Breeder.revived(edit self, index: Size) -> Alphabet {
   require index < @history.size
-  spec target = (old @history)[index].genome
+  spec target = (old @history)[index].font.genome
 
   // Unless a lock is in the way, it's the very alphabet that had those traits.
   claim every ancestor: Alphabet {
@@ -159,7 +200,7 @@ pub fn Breeder.revived(edit self, index: Size) -> Alphabet {
   // It changes nothing that she could see, so the view may call it whenever it draws.
   claim @favorite == old @favorite and @challenger == old @challenger and @taste == old @taste
 
-  search.nearest(@history[index].genome, @favorite, @locks, edit @nursery)
+  search.nearest(@history[index].font.genome, @favorite, @locks, edit @nursery)
 }
 
 // The ancestor returns as a new generation, so she can still get back to those that came after it.
@@ -179,8 +220,8 @@ fn Breeder.offer(edit self, take favorite: Alphabet, taste: Taste) {
   prove is_variation(@favorite, favorite, @locks) or is_variation(@challenger, favorite, @locks)
   @challenger =
     surely(search.challenger(favorite, @locks, taste.step(), edit @seen, edit @nursery, edit @rng))
-  if favorite.genome != @favorite.genome {
-    @history.push(Generation { genome: favorite.genome, taste })
+  if not favorite.matches(@favorite) {
+    @history.push(Generation { font: Frozen.of(favorite), taste })
   }
 
   @favorite = favorite

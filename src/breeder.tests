@@ -1,10 +1,25 @@
+import ./glyph { Glyph }
+import ./helpers { index_of }
+
 fn after_keeping(count: Int) -> Breeder {
   var breeder = Breeder.new(1)
   for _ in 0..count { breeder.pick(:favorite) }
   breeder
 }
 
-fn Breeder.adopt(edit self, traits: Genome) { @offer(Alphabet.grow(traits), @taste) }
+fn Breeder.adopt(edit self, traits: Genome) {
+  @offer(Alphabet.grow(traits, @favorite.kept), @taste)
+}
+
+fn Breeder.keep_all(edit self, names: Str) {
+  for char in names.chars { @keep(index_of(char)) }
+}
+
+fn Breeder.lock_all_but(edit self, free: [Trait]) {
+  for which in Trait.all {
+    if not free.has(which) { @lock(which) }
+  }
+}
 
 fn Breeder.return_to(edit self, index: Size) {
   revived = @revived(index)
@@ -238,6 +253,84 @@ test "with bold locked, every slant comes up" {
   expect breeder.wild_settings(:slant) == Set.of(["upright", "leaning", "italic"])
 }
 
+test "keeping a character leaves A's pixels and the history alone, and B takes just that character" {
+  before = Breeder.new(1)
+  var breeder = copy before
+  breeder.keep_all("g")
+  expect breeder.favorite.matches(before.favorite) and breeder.history == before.history
+  expect before.challenger.glyph('g') != before.favorite.glyph('g')
+  for char in characters {
+    source = if char == 'g' { before.favorite } else { before.challenger }
+    expect breeder.challenger.glyph(char) == source.glyph(char)
+  }
+}
+
+test "a keep or a lock that would leave nothing to vary is refused" {
+  // The forms only change these five.
+  var locked = Breeder.new(1), kept = Breeder.new(1)
+  locked.lock_all_but([:forms])
+  locked.keep_all("aimy")
+  before = copy locked
+  expect locked.keep_all("0") fails NothingToVary {}
+  expect locked.favorite == before.favorite and locked.challenger == before.challenger
+
+  kept.keep_all("aimy0")
+  kept.lock_all_but([:forms, :slant])
+  expect kept.lock(:slant) fails NothingToVary {}
+}
+
+test "B is chosen again if a keep leaves it just like A" {
+  var breeder = after_keeping(12)
+  while breeder.challenger.genome.get(:forms) == 0 { breeder.pick(:favorite) }
+  breeder.keep_all("aimy0")
+  expect breeder.challenger.genome.get(:forms) == 0 and breeder.gap() == 1
+}
+
+test "B is chosen again if it's beyond the limit, and a keep makes a nearer variation legible" {
+  low = genome.plain.changed(:height, 0).changed(:weight, 1).changed(:slant, 1)
+  var breeder = after_keeping(12)
+  breeder.adopt(low)
+  breeder.lock_all_but([:height])
+  for char in "abcdefghijklmnopqrstuvwyz0123456789".chars {
+    breeder.keep(index_of(char))
+    is_medium_legible = (some(
+      Alphabet.grow(low.changed(:height, 1), breeder.favorite.kept)
+    ) catch _ {
+      none
+    }) is not none
+
+    expect breeder.gap() == if is_medium_legible { 1 } else { 2 }
+  }
+
+  expect breeder.gap() == 1
+}
+
+test "with one character free, each of its drawings comes up before any comes round again" {
+  set_time_limit(120s)
+  var breeder = Breeder.new(3)
+  breeder.lock_all_but([:height, :round, :serifs, :reach, :forms])
+
+  // What it learns here of which genomes have come up mustn't outlast the keeps.
+  for _ in 0..30 { breeder.pick(:favorite) }
+  breeder.keep_all("abcdefghijklmnopqrstuvwxyz012345678")
+  var waiting = Set.of(
+    genome.plain.variations(breeder.locks)
+      .filter(traits => traits.distance(genome.plain) <= 7)
+      .filter_map(traits => Alphabet.grow(traits, breeder.favorite.kept).glyphs catch _ { none })
+      .filter(glyphs => glyphs != plain_alphabet.glyphs)
+  )
+
+  var shown = List<List<Glyph>>()
+  for _ in 0..2 * waiting.size {
+    breeder.go_wild()
+    shown.push(breeder.challenger.glyphs)
+    breeder.pick(:favorite)
+  }
+
+  expect waiting.size > 10 and Set.of(shown[..waiting.size]) == waiting
+  expect shown[waiting.size..] == shown[..waiting.size]
+}
+
 type Action = pick(Choice) | lock(Trait) | unlock(Trait) | go_back(u8) | go_wild
 type Actions = List<Action> where it.size <= 25
 
@@ -272,5 +365,5 @@ test "any session keeps its locks and its favorites, and always has an offer" (
   }
 
   favorites.dedup()
-  expect breeder.history.map(generation => generation.genome) == favorites
+  expect breeder.history.map(generation => generation.font.genome) == favorites
 }

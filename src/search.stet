@@ -3,12 +3,15 @@
 import random { Rng }
 import ./alphabet { Alphabet }
 import ./genome { Genome, Locks, notches }
+import ./kept { Kept }
 import ./nursery { Nursery }
 import ./seen { Seen }
 
 // It could be offered beside this favorite.
 pub spec fn is_variation(font: Alphabet, favorite: Alphabet, locks: Locks) -> Bool {
-  font.glyphs != favorite.glyphs and locks.allow(favorite.genome, font.genome)
+  font.glyphs != favorite.glyphs
+    and font.kept == favorite.kept
+    and locks.allow(favorite.genome, font.genome)
 }
 
 // It's within `step` notches of the favorite, or else no variation is nearer.
@@ -30,7 +33,10 @@ pub fn challenger(
   edit nursery: Nursery,
   edit rng: Rng,
 ) -> Alphabet? {
-  claim if result is some(found) { found.glyphs != favorite.glyphs }
+  claim if result is some(found) {
+    found.glyphs != favorite.glyphs and found.kept == favorite.kept
+  }
+
   claim if result is some(found) { locks.allow(favorite.genome, found.genome) }
   claim if result is some(found) { is_near_enough(found, favorite, locks, step) }
   claim every other: Alphabet {
@@ -56,6 +62,7 @@ pub fn challenger(
   }
 
   var best = try first_unlike(candidates, favorite, edit nursery)
+  seen.start_search(favorite.kept)
   var best_pick = seen.last_pick(best)
   limit = max(step, best.genome.distance(favorite.genome))
   for candidate in candidates {
@@ -72,16 +79,16 @@ pub fn challenger(
 }
 
 // Finds the legible alphabet that's nearest to `target`, among those that share the favorite's
-// locked traits.
+// locked traits and kept characters.
 pub fn nearest(
   target: Genome,
   favorite: Alphabet,
   locks: Locks,
   edit nursery: Nursery,
 ) -> Alphabet {
-  claim locks.allow(favorite.genome, result.genome)
+  claim locks.allow(favorite.genome, result.genome) and result.kept == favorite.kept
   claim every other: Alphabet {
-    if locks.allow(favorite.genome, other.genome) {
+    if locks.allow(favorite.genome, other.genome) and other.kept == favorite.kept {
       notches(result.genome, target) <= notches(other.genome, target)
     }
   }
@@ -101,19 +108,19 @@ pub fn nearest(
 
   // If nothing else is legible, the favorite itself will do.
   prove candidates.has(favorite.genome)
-  surely(first_legible(candidates, edit nursery))
+  surely(first_legible(candidates, favorite.kept, edit nursery))
 }
 
-fn first_legible(candidates: [Genome], edit nursery: Nursery) -> Alphabet? {
+fn first_legible(candidates: [Genome], kept: Kept, edit nursery: Nursery) -> Alphabet? {
   proved require every candidate in candidates { candidate.is_on_scale() }
-  claim if result is some(found) { candidates.has(found.genome) }
+  claim if result is some(found) { candidates.has(found.genome) and found.kept == kept }
   claim every font: Alphabet {
-    if candidates.has(font.genome) {
+    if candidates.has(font.genome) and font.kept == kept {
       result is some(found) and is_no_later(found.genome, font.genome, candidates)
     }
   }
 
-  for candidate in candidates { return nursery.grow(candidate) else continue }
+  for candidate in candidates { return nursery.grow(candidate, kept) else continue }
 
   none
 }
@@ -127,21 +134,22 @@ spec fn is_no_later(a: Genome, b: Genome, candidates: [Genome]) -> Bool {
   }
 }
 
-// Grows the first candidate that's legible and looks different from `other`.
+// Grows the first candidate that's legible and looks different from `other`, with the same kept
+// characters.
 pub fn first_unlike(candidates: [Genome], other: Alphabet, edit nursery: Nursery) -> Alphabet? {
   proved require every candidate in candidates { candidate.is_on_scale() }
   claim if result is some(found) {
-    found.glyphs != other.glyphs and candidates.has(found.genome)
+    found.glyphs != other.glyphs and found.kept == other.kept and candidates.has(found.genome)
   }
 
   claim every font: Alphabet {
-    if font.glyphs != other.glyphs and candidates.has(font.genome) {
+    if font.glyphs != other.glyphs and font.kept == other.kept and candidates.has(font.genome) {
       result is some(found) and is_no_later(found.genome, font.genome, candidates)
     }
   }
 
   for candidate in candidates {
-    grown = nursery.grow(candidate) else continue
+    grown = nursery.grow(candidate, other.kept) else continue
     if grown.glyphs != other.glyphs { return grown }
   }
 

@@ -2,6 +2,7 @@
 import ./alphabet { Alphabet }
 import ./anatomy
 import ./genome { Genome }
+import ./kept { Kept }
 
 pub type Seen {
   picks: Int = 0,
@@ -11,9 +12,11 @@ pub type Seen {
   by_pixels: Map<List<u16>, Size> = Map(),
   // The same for the genomes that are known to show one, so that no search draws them again.
   by_genome: Map<Genome, Size> = Map(),
+  // `by_genome` only holds with these characters kept.
+  kept: Kept,
 }
 
-pub fn Seen.new() -> Seen { Seen {} }
+pub fn Seen.new() -> Seen { Seen { kept: Kept.new() } }
 
 pub fn Seen.record_pick(edit self, a: Alphabet, b: Alphabet) {
   @picks += 1
@@ -22,6 +25,11 @@ pub fn Seen.record_pick(edit self, a: Alphabet, b: Alphabet) {
     @last_picks.grow_to(place + 1, 0)
     @last_picks[place] = @picks
   }
+}
+
+// A search calls this first, and then only asks about alphabets with these characters kept.
+pub fn Seen.start_search(edit self, kept: Kept) {
+  if kept != @kept { (@kept, @by_genome) = (kept, Map()) }
 }
 
 // Returns 0 if these pixels have never come up.

@@ -149,7 +149,12 @@ fn browsing(edit state: App, index: Size) {
 
   revived = state.breeder.revived(index)
   history = state.breeder.history
-  caveat = if revived.genome == history[index].genome { "" } else { ", adjusted to your locks" }
+  caveat = if revived.genome == history[index].font.genome {
+    ""
+  } else {
+    ", adjusted to your locks"
+  }
+
   var is_previewed = false, preview_rows = 0
   ui.with_size((columns, rows) => {
     preview_rows = rows
@@ -162,7 +167,7 @@ fn browsing(edit state: App, index: Size) {
   // If the list leaves no row for that message, it takes the headings' place.
   if preview_rows == 0 { ui.label(no_preview) } else { trait_headings(state.breeder.locks) }
   selected = ui.list("history", history.size, index, height: :fixed(history_rows), i => {
-    trait_row("{i + 1}", history[i].genome, state.breeder.favorite.genome)
+    trait_row("{i + 1}", history[i].font.genome, state.breeder.favorite.genome)
   })
 
   state.browsing = selected

@@ -195,7 +195,7 @@ test "with no room for the preview, it says so and ignores Enter until there is"
   player.session.resize((20, 16))
   preview = player.press("")
   expect player.press("\r").contains("Went back")
-  expect player.state.breeder.favorite.genome == before.history[1].genome
+  expect player.state.breeder.favorite.genome == before.history[1].font.genome
   expect_sample(preview, row_under(preview, "─ Generation 2"), player.state.breeder.favorite, [
     "gl",
   ])
@@ -368,7 +368,7 @@ test "q asks about an unsaved A before other picks, and not at all straight afte
   expect player.press("q").contains(favorite_question)
   _ = player.press(escape)
   _ = player.press(each("sq", "qs"))
-  third = Alphabet.grow(player.state.breeder.history[2].genome)
+  third = Alphabet.grow(player.state.breeder.history[2].font.genome)
   expect player.session.has_quit() and Fs.files.size == 1 and is_on_disk(third)
 }
 
