@@ -3,7 +3,7 @@ import random { Rng }
 import ./alphabet { Alphabet }
 import ./genome { Genome, Locks, Trait, notches, trait_count }
 import ./nursery { Nursery }
-import ./search { is_near_enough, is_variation, surely }
+import ./search { has_variation, is_near_enough, is_variation, surely }
 import ./seen { Seen }
 import ./skeleton { characters }
 import ./taste { Choice, Taste }
@@ -37,7 +37,7 @@ pub type Breeder {
   claim every method except [lock, unlock] { @locks == old @locks }
   // They agree on each kept character, and it has the same pixels until it's released.
   claim @favorite.kept == @challenger.kept
-  claim every method {
+  claim every method except [release, offer] {
     every i in 0..characters.size {
       if (old @favorite).kept.glyphs[i] is some(own) {
         @favorite.kept.glyphs[i] == own
@@ -95,6 +95,8 @@ pub fn Breeder.pick(edit self, choice: Choice) {
   claim @taste == (old @taste).settled(choice)
 
   @seen.record_pick(@favorite, @challenger)
+  prove is_variation(@challenger, @favorite, @locks)
+    and is_variation(@favorite, @challenger, @locks)
   @offer(if choice is :favorite { @favorite } else { @challenger }, @taste.settled(choice))
 }
 
@@ -102,6 +104,7 @@ pub fn Breeder.pick(edit self, choice: Choice) {
 pub fn Breeder.go_wild(edit self) {
   claim @favorite == old @favorite and @taste.step() == 7
 
+  prove is_variation(@challenger, @favorite, @locks)
   @offer(@favorite, Taste.new())
 }
 
@@ -175,6 +178,30 @@ pub fn Breeder.keep(edit self, index: Size) {
   @favorite = favorite
 }
 
+// Redraws a kept character from the favorite's traits, and chooses the challenger again. Fails with
+// a Flaw if that would make the favorite illegible.
+pub fn Breeder.release(edit self, index: Size) {
+  require index < characters.size
+  spec remaining = (old @favorite).kept.changed(index, none)
+  claim @favorite.genome == (old @favorite).genome and @taste == old @taste
+  claim if succeeds {
+    @favorite.kept == remaining
+  } else {
+    @favorite == old @favorite and @challenger == old @challenger
+  }
+
+  // It's only refused if the favorite would be illegible, or have nothing to vary.
+  claim every font: Alphabet {
+    if font.genome == @favorite.genome and font.kept == remaining and has_variation(font, @locks) {
+      succeeds
+    }
+  }
+
+  favorite = Alphabet.grow(@favorite.genome, @favorite.kept.changed(index, none))
+  if not search.can_vary(favorite, @locks, edit @nursery) { fail NothingToVary {} }
+  @offer(favorite, @taste)
+}
+
 // It's as near to that generation as the locks allow.
 pub spec fn Breeder.is_revival(self, index: Size, font: Alphabet) -> Bool {
   index < @history.size and @locks.allow(@favorite.genome, font.genome) and every other: Alphabet {
@@ -213,11 +240,9 @@ pub fn Breeder.go_back(edit self, index: Size, take revived: Alphabet) {
 
 // Pairs a favorite with a new challenger.
 fn Breeder.offer(edit self, take favorite: Alphabet, taste: Taste) {
-  proved require @locks.allow(@favorite.genome, favorite.genome)
+  proved require @locks.allow(@favorite.genome, favorite.genome) and has_variation(favorite, @locks)
   claim @favorite == favorite and @taste == taste
 
-  // The last pair differ, so they can't both look like this one.
-  prove is_variation(@favorite, favorite, @locks) or is_variation(@challenger, favorite, @locks)
   @challenger =
     surely(search.challenger(favorite, @locks, taste.step(), edit @seen, edit @nursery, edit @rng))
   if not favorite.matches(@favorite) {

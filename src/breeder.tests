@@ -331,6 +331,39 @@ test "with one character free, each of its drawings comes up before any comes ro
   expect shown[waiting.size..] == shown[..waiting.size]
 }
 
+test "releasing redraws a character, which is a new generation only if its pixels change" {
+  var breeder = Breeder.new(1)
+  breeder.keep_all("g")
+  breeder.adopt(bold_alphabet.genome)
+  breeder.keep_all("m")
+  before = copy breeder
+  breeder.release(index_of('m'))
+  expect breeder.favorite.kept.names() == "g" and breeder.history == before.history
+  expect breeder.challenger.genome != before.challenger.genome
+  breeder.release(index_of('g'))
+  expect breeder.favorite == bold_alphabet and breeder.history.size == 3
+}
+
+test "a release that would make A illegible changes nothing" {
+  var breeder = Breeder.new(1)
+  breeder.keep_all("h")
+  breeder.adopt(genome.plain.changed(:reach, 0))
+  before = copy breeder
+  expect breeder.release(index_of('h')) fails :too_alike('h', 'n')
+  expect breeder.favorite == before.favorite and breeder.challenger == before.challenger
+}
+
+test "a release that would leave nothing to vary is refused" {
+  // At this height, thick bars only fit because these four are kept.
+  var breeder = Breeder.new(1)
+  breeder.adopt(genome.plain.changed(:height, 0))
+  breeder.keep_all("aesz")
+  breeder.lock_all_but([:bars])
+  before = copy breeder
+  expect breeder.release(index_of('e')) fails NothingToVary {}
+  expect breeder.favorite == before.favorite and breeder.challenger == before.challenger
+}
+
 type Action = pick(Choice) | lock(Trait) | unlock(Trait) | go_back(u8) | go_wild
 type Actions = List<Action> where it.size <= 25
 

@@ -23,3 +23,5 @@ pub fn Kept.changed(self, index: Size, drawn: Glyph?) -> Kept {
   glyphs[index] = drawn
   Kept { glyphs }
 }
+
+pub fn Kept.is_everything(self) -> Bool { @glyphs.all(drawn => drawn is not none) }

@@ -14,6 +14,10 @@ pub spec fn is_variation(font: Alphabet, favorite: Alphabet, locks: Locks) -> Bo
     and locks.allow(favorite.genome, font.genome)
 }
 
+pub spec fn has_variation(favorite: Alphabet, locks: Locks) -> Bool {
+  any other: Alphabet { is_variation(other, favorite, locks) }
+}
+
 // It's within `step` notches of the favorite, or else no variation is nearer.
 pub spec fn is_near_enough(font: Alphabet, favorite: Alphabet, locks: Locks, step: Int) -> Bool {
   every other: Alphabet {
@@ -76,6 +80,12 @@ pub fn challenger(
   }
 
   best
+}
+
+pub fn can_vary(favorite: Alphabet, locks: Locks, edit nursery: Nursery) -> Bool {
+  claim result == has_variation(favorite, locks)
+
+  first_unlike(favorite.genome.variations(locks), favorite, edit nursery) is not none
 }
 
 // Finds the legible alphabet that's nearest to `target`, among those that share the favorite's
@@ -148,6 +158,7 @@ pub fn first_unlike(candidates: [Genome], other: Alphabet, edit nursery: Nursery
     }
   }
 
+  if other.kept.is_everything() { return none }
   for candidate in candidates {
     grown = nursery.grow(candidate, other.kept) else continue
     if grown.glyphs != other.glyphs { return grown }
