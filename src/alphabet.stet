@@ -139,6 +139,23 @@ fn inspect(glyphs: [Glyph]) {
   }
 }
 
+// Whether two kept characters are too alike, which no traits can mend.
+pub fn has_clash(kept: Kept) -> Bool {
+  claim every font: Alphabet {
+    if font.kept == kept { not result }
+  }
+
+  for i in 0..characters.size {
+    later = silhouette(kept.glyphs[i] else continue)
+    for j in 0..i {
+      earlier = silhouette(kept.glyphs[j] else continue)
+      if not has_contrast(earlier, later, min_contrast) { return true }
+    }
+  }
+
+  false
+}
+
 fn has_tail(char: Char) -> Bool { char is 'g' | 'j' | 'p' | 'q' | 'y' }
 
 fn is_on_baseline(char: Char, drawn: Glyph) -> Bool {

@@ -2,6 +2,7 @@
 import random { Rng }
 import ./alphabet { Alphabet }
 import ./genome { Genome, Locks, Trait, notches, trait_count }
+import ./kept { Kept }
 import ./nursery { Nursery }
 import ./search { has_variation, is_near_enough, is_variation, surely }
 import ./seen { Seen }
@@ -202,32 +203,65 @@ pub fn Breeder.release(edit self, index: Size) {
   @offer(favorite, @taste)
 }
 
-// It's as near to that generation as the locks allow.
-pub spec fn Breeder.is_revival(self, index: Size, font: Alphabet) -> Bool {
-  index < @history.size and @locks.allow(@favorite.genome, font.genome) and every other: Alphabet {
-    if @locks.allow(@favorite.genome, other.genome) {
+// What would be kept after going back: all that's kept now, and any other character of the ancestor
+// that its own traits don't draw.
+fn kept_on_return(favorite: Alphabet, ancestor: Alphabet) -> Kept {
+  favorite.kept.with_undrawn(ancestor.genome, ancestor.glyphs)
+}
+
+// It has the locked traits and the kept characters that the generation would come back with.
+spec fn Breeder.could_stand_for(self, index: Size, font: Alphabet) -> Bool {
+  index < @history.size
+    and @locks.allow(@favorite.genome, font.genome)
+    and font.kept == kept_on_return(@favorite, @history[index].font)
+}
+
+spec fn Breeder.is_nearest(self, index: Size, font: Alphabet) -> Bool {
+  @could_stand_for(index, font) and every other: Alphabet {
+    if @could_stand_for(index, other) {
       notches(font.genome, @history[index].font.genome)
         <= notches(other.genome, @history[index].font.genome)
     }
   }
 }
 
-// Returns an ancestor as it would come back, with the traits that are locked now.
-pub fn Breeder.revived(edit self, index: Size) -> Alphabet {
-  require index < @history.size
-  spec target = (old @history)[index].font.genome
+// It's as near to that generation as the locks and kept characters allow, and can still be varied.
+pub spec fn Breeder.is_revival(self, index: Size, font: Alphabet) -> Bool {
+  @is_nearest(index, font) and has_variation(font, @locks)
+}
 
-  // Unless a lock is in the way, it's the very alphabet that had those traits.
-  claim every ancestor: Alphabet {
-    if ancestor.genome == target and @locks.allow(@favorite.genome, target) { result == ancestor }
+// Returns an ancestor as it would come back, with the traits that are locked and the characters
+// that are kept now. Returns none if those leave nothing legible, or nothing to vary.
+pub fn Breeder.revived(edit self, index: Size) -> Alphabet? {
+  require index < @history.size
+  spec original = (old @history)[index].font
+
+  // Unless a lock or a kept character is in the way, it has the ancestor's settings and very
+  // pixels.
+  claim if result is some(font)
+      and @locks.allow(@favorite.genome, original.genome)
+      and @favorite.kept.agrees_with(original.glyphs) {
+    font.matches(original)
   }
 
-  claim @is_revival(index, result)
+  claim if result is some(font) { @is_revival(index, font) }
+  claim every font: Alphabet {
+    if @is_revival(index, font) { result is not none }
+  }
 
   // It changes nothing that she could see, so the view may call it whenever it draws.
   claim @favorite == old @favorite and @challenger == old @challenger and @taste == old @taste
 
-  search.nearest(@history[index].font.genome, @favorite, @locks, edit @nursery)
+  ancestor = @history[index].font
+  kept = kept_on_return(@favorite, ancestor)
+  nearest = try search.nearest(ancestor.genome, kept, @favorite, @locks, edit @nursery)
+
+  // If nothing more is kept, A or B is a variation of it, since they can't both look like it.
+  if kept == @favorite.kept or search.can_vary(nearest, @locks, edit @nursery) {
+    nearest
+  } else {
+    none
+  }
 }
 
 // The ancestor returns as a new generation, so she can still get back to those that came after it.

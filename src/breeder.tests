@@ -1,5 +1,5 @@
 import ./glyph { Glyph }
-import ./helpers { index_of }
+import ./helpers { index_of, kept_from }
 
 fn after_keeping(count: Int) -> Breeder {
   var breeder = Breeder.new(1)
@@ -22,7 +22,7 @@ fn Breeder.lock_all_but(edit self, free: [Trait]) {
 }
 
 fn Breeder.return_to(edit self, index: Size) {
-  revived = @revived(index)
+  revived = @revived(index) else panic("it can't come back")
   @go_back(index, revived)
 }
 
@@ -362,6 +362,58 @@ test "a release that would leave nothing to vary is refused" {
   before = copy breeder
   expect breeder.release(index_of('e')) fails NothingToVary {}
   expect breeder.favorite == before.favorite and breeder.challenger == before.challenger
+}
+
+test "an ancestor comes back with the characters that are kept now" {
+  var breeder = Breeder.new(1)
+  breeder.adopt(bold_alphabet.genome)
+  breeder.keep_all("m")
+  breeder.return_to(0)
+  expect breeder.favorite == Alphabet.grow(genome.plain, kept_from(bold_alphabet, "m"))
+
+  // That's what generation 1 comes back as, so it's already the favorite.
+  breeder.return_to(0)
+  expect breeder.history.size == 3
+}
+
+test "going back keeps again just the characters that the ancestor's own traits don't draw" {
+  var breeder = Breeder.new(1)
+  breeder.keep_all("g")
+  breeder.adopt(bold_alphabet.genome.changed(:forms, 1))
+  breeder.keep_all("x")
+  breeder.adopt(bold_alphabet.genome)
+  for char in ['g', 'x'] { breeder.release(index_of(char)) }
+  breeder.return_to(2)
+  expect breeder.favorite == Alphabet.grow(bold_alphabet.genome, kept_from(plain_alphabet, "g"))
+  expect breeder.history.size == 5
+
+  // A lock redraws the others, and doesn't make them kept.
+  breeder.release(index_of('g'))
+  breeder.adopt(genome.plain.changed(:height, 2))
+  breeder.lock(:height)
+  breeder.return_to(2)
+  expect breeder.favorite
+    == Alphabet.grow(bold_alphabet.genome.changed(:height, 2), kept_from(plain_alphabet, "g"))
+}
+
+test "if a kept character makes an ancestor illegible, its nearest legible relative comes back" {
+  var breeder = Breeder.new(1)
+  kept = Kept.new().changed(index_of('c'), plain_alphabet.glyph('o'))
+  breeder.offer(Alphabet.grow(bold_alphabet.genome.changed(:height, 3), kept), breeder.taste)
+  breeder.return_to(0)
+  expect breeder.favorite.kept == kept and breeder.favorite.genome.distance(genome.plain) == 1
+}
+
+test "an ancestor can't come back if nothing would be left to vary" {
+  (is_locked, others) = each((false, "bcdefghijklmnopqrstuvwxyz0123456789"), (true, "imy0"))
+  var breeder = Breeder.new(1)
+  breeder.keep_all("a")
+  breeder.adopt(bold_alphabet.genome)
+  breeder.release(index_of('a'))
+  if is_locked { breeder.lock_all_but([:forms]) }
+  expect breeder.revived(1) is not none
+  breeder.keep_all(others)
+  expect breeder.revived(1) is none
 }
 
 type Action = pick(Choice) | lock(Trait) | unlock(Trait) | go_back(u8) | go_wild

@@ -88,20 +88,26 @@ pub fn can_vary(favorite: Alphabet, locks: Locks, edit nursery: Nursery) -> Bool
   first_unlike(favorite.genome.variations(locks), favorite, edit nursery) is not none
 }
 
-// Finds the legible alphabet that's nearest to `target`, among those that share the favorite's
-// locked traits and kept characters.
+// Finds the legible alphabet that's nearest to `target`, among those that have these kept
+// characters and the favorite's locked traits.
 pub fn nearest(
   target: Genome,
+  kept: Kept,
   favorite: Alphabet,
   locks: Locks,
   edit nursery: Nursery,
-) -> Alphabet {
-  claim locks.allow(favorite.genome, result.genome) and result.kept == favorite.kept
+) -> Alphabet? {
+  claim if result is some(found) {
+    locks.allow(favorite.genome, found.genome) and found.kept == kept
+  }
+
   claim every other: Alphabet {
-    if locks.allow(favorite.genome, other.genome) and other.kept == favorite.kept {
-      notches(result.genome, target) <= notches(other.genome, target)
+    if locks.allow(favorite.genome, other.genome) and other.kept == kept {
+      result is some(found) and notches(found.genome, target) <= notches(other.genome, target)
     }
   }
+
+  if alphabet.has_clash(kept) { return none }
 
   var candidates = favorite.genome.variations(locks)
   candidates.sort_by_int(candidate => candidate.distance(target))
@@ -116,9 +122,7 @@ pub fn nearest(
     }
   }
 
-  // If nothing else is legible, the favorite itself will do.
-  prove candidates.has(favorite.genome)
-  surely(first_legible(candidates, favorite.kept, edit nursery))
+  first_legible(candidates, kept, edit nursery)
 }
 
 fn first_legible(candidates: [Genome], kept: Kept, edit nursery: Nursery) -> Alphabet? {

@@ -149,18 +149,14 @@ fn browsing(edit state: App, index: Size) {
 
   revived = state.breeder.revived(index)
   history = state.breeder.history
-  caveat = if revived.genome == history[index].font.genome {
-    ""
-  } else {
-    ", adjusted to your locks"
-  }
-
   var is_previewed = false, preview_rows = 0
   ui.with_size((columns, rows) => {
     preview_rows = rows
     if columns < min_specimen_columns or rows < min_specimen_rows { return ui.text(no_preview) }
 
-    show_specimen("Generation {index + 1}{caveat}", revived, state.page, none, rows)
+    font = revived else return ui.text("This generation can't come back", style: changed)
+    title = "Generation {index + 1}{caveat(font, history[index].font, state.breeder.locks)}"
+    show_specimen(title, font, state.page, none, rows)
     is_previewed = true
   })
 
@@ -171,9 +167,17 @@ fn browsing(edit state: App, index: Size) {
   })
 
   state.browsing = selected
-  if is_previewed and ui.is_pressed(:enter) { state.go_back(index, revived) }
+  if is_previewed and revived is some(font) and ui.is_pressed(:enter) { state.go_back(index, font) }
   if ui.is_pressed(:escape) or ui.is_pressed(:char('h')) { state.browsing = none }
   ui.label("↑ ↓ choose   enter go back to it   esc cancel   space more text", style: muted)
+}
+
+fn caveat(revived: Alphabet, ancestor: Alphabet, locks: Locks) -> Str {
+  if revived.matches(ancestor) { return "" }
+  is_lock_in_way = Trait.all.any(
+    which => locks.has(which) and revived.genome.get(which) != ancestor.genome.get(which)
+  )
+  if is_lock_in_way { ", adjusted to your locks" } else { ", adjusted to your kept characters" }
 }
 
 fn show_specimen(title: Str, font: Alphabet, page: Size, telltale: Char?, rows: Size) {

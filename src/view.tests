@@ -288,7 +288,7 @@ test "an ancestor comes back with its locks, its characters apart, and as the pr
   preview = player.press("b23h")
   expect player.favorite_settings() == "medium square black feet normal thick medium leaning book"
   expect preview.contains("Generation 1, adjusted to your locks")
-  previewed = player.state.breeder.revived(0)
+  previewed = player.state.breeder.revived(0) else panic("it can't come back")
 
   expect first_word(player.press("\rs")) == first_word(preview)
   expect saved_text() == grids.text(previewed)
