@@ -56,6 +56,15 @@ spec fn are_apart(a: Glyph, b: Glyph) -> Bool {
 // Why a genome can't be offered.
 pub type Flaw = cramped(Char) | off_baseline(Char) | too_alike(Char, Char)
 
+pub fn Flaw.message(self) -> Text {
+  match self {
+    :cramped(char) => "these traits leave no room to draw {char}"
+    :off_baseline(char) if has_tail(char) => "{char} needs ink on the baseline, and below it"
+    :off_baseline(char) => "{char} needs ink on the baseline, and none below it"
+    :too_alike(a, b) => "{a} and {b} need to be at least three pixels apart"
+  }
+}
+
 // Whether a character that's at fault is kept.
 pub fn Flaw.involves(self, kept: Kept) -> Bool {
   match self {

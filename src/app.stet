@@ -1,8 +1,9 @@
 // The state of the interface. The rules of breeding are in breeder.stet.
-import ./alphabet { Alphabet }
+import ./alphabet { Alphabet, Flaw }
 import ./breeder { Breeder }
-import ./genome { Genome, Trait }
+import ./genome { Trait }
 import ./grids
+import ./skeleton { characters }
 import ./taste { Choice }
 
 pub type App {
@@ -11,7 +12,10 @@ pub type App {
   pub page: Size = 0,
   // The selected generation, while she's looking through the history.
   pub browsing: Size? = none,
-  pub readonly saved: List<Genome> = [],
+  // Whether k is waiting for its character.
+  pub is_asking_character: Bool = false,
+  // The starting alphabet, which isn't work to lose, and then each one that she has saved.
+  pub readonly saved: List<Frozen<Alphabet>>,
   // Whether she has picked an unsaved B since her last save.
   pub readonly has_unsaved_picks: Bool = false,
   pub is_confirming_quit: Bool = false,
@@ -23,16 +27,16 @@ pub type App {
   claim every method except [save] { @saved == old @saved }
 
 pub fn App.new(seed: u64) -> App {
-  claim result.saved.is_empty() and not result.has_unsaved_picks
+  claim result.saved == [Frozen.of(result.breeder.favorite)] and not result.has_unsaved_picks
 
-  App { breeder: Breeder.new(seed) }
+  breeder = Breeder.new(seed)
+  App { saved: [Frozen.of(breeder.favorite)], breeder }
 }
 
 pub fn App.pick(edit self, choice: Choice) {
-  spec picked = (old @breeder).challenger.genome
+  spec picked = (old @breeder).challenger
   claim @has_unsaved_picks
-    == (old @has_unsaved_picks
-      or (choice is :challenger and picked != genome.plain and not @saved.has(picked)))
+    == (old @has_unsaved_picks or (choice is :challenger and not @is_saved(picked)))
 
   @breeder.pick(choice)
   if choice is :challenger and @has_unsaved_favorite() { @has_unsaved_picks = true }
@@ -59,6 +63,39 @@ pub fn App.toggle_lock(edit self, which: Trait) {
   @notice = "Locked {which.name}: {@breeder.favorite.genome.label(which)}."
 }
 
+pub fn App.toggle_kept(edit self, index: Size) {
+  require index < characters.size
+  spec was = (old @breeder).favorite
+  spec toggled = if was.kept.glyphs[index] is none { some(was.glyphs[index]) } else { none }
+  claim if Breeder.keep failed _ or Breeder.release failed _ {
+    @breeder.favorite == was
+  } else {
+    @breeder.favorite.kept == was.kept.changed(index, toggled)
+  }
+
+  char = characters[index]
+  if @breeder.favorite.kept.glyphs[index] is none {
+    @breeder.keep(index) catch breeder.NothingToVary(_) {
+      @notice = "Keeping {char} would leave nothing to vary."
+      return
+    }
+
+    @notice = "Kept {char}."
+    return
+  }
+
+  @breeder.release(index) catch e {
+    @notice = match e {
+      Flaw(flaw) => "Not released: {flaw.message()}."
+      breeder.NothingToVary(_) => "Releasing {char} would leave nothing to vary."
+    }
+
+    return
+  }
+
+  @notice = "Released {char}."
+}
+
 // Starts at the favorite's parent, if it has one.
 pub fn App.open_history(edit self) { @browsing = max(@breeder.history.size - 2, 0) }
 
@@ -75,11 +112,11 @@ pub fn App.go_back(edit self, index: Size, take revived: Alphabet) {
 pub fn App.save(edit self) {
   // It's A that's saved, and it only counts as saved once the file has been written.
   claim before grids.save(font) { font == (old @breeder).favorite }
-  claim every traits in @saved {
-    (old @saved).has(traits) or (traits == @breeder.favorite.genome and grids.save returned _)
+  claim every font in @saved {
+    (old @saved).has(font) or (font.value == @breeder.favorite and grids.save returned _)
   }
 
-  claim grids.save failed _ or (grids.save returned _ and @saved.has(@breeder.favorite.genome))
+  claim grids.save failed _ or (grids.save returned _ and @is_saved(@breeder.favorite))
 
   // A save that succeeds leaves nothing to ask about, and one that fails isn't a save.
   claim if grids.save returned _ {
@@ -93,14 +130,18 @@ pub fn App.save(edit self) {
     return
   }
 
-  @saved.push_unique(@breeder.favorite.genome)
+  @saved.push(Frozen.of(@breeder.favorite))
   @has_unsaved_picks = false
   @notice = "Saved A as {name}."
 }
 
 pub fn App.has_unsaved_work(self) -> Bool { @has_unsaved_favorite() or @has_unsaved_picks }
 
-// The plain alphabet isn't work, since every session starts with it.
-pub fn App.has_unsaved_favorite(self) -> Bool {
-  @breeder.favorite.genome != genome.plain and not @saved.has(@breeder.favorite.genome)
+pub fn App.has_unsaved_favorite(self) -> Bool { not @is_saved(@breeder.favorite) }
+
+pub fn App.is_saved(self, font: Alphabet) -> Bool {
+  claim result
+    == any other in @saved { other.genome == font.genome and other.glyphs == font.glyphs }
+
+  @saved.any(other => other.matches(font))
 }

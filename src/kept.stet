@@ -26,6 +26,7 @@ pub fn Kept.changed(self, index: Size, drawn: Glyph?) -> Kept {
   Kept { glyphs }
 }
 
+pub fn Kept.is_empty(self) -> Bool { @glyphs.all(drawn => drawn is none) }
 pub fn Kept.is_everything(self) -> Bool { @glyphs.all(drawn => drawn is not none) }
 
 // Each kept character has the pixels that it has among these glyphs.

@@ -1,11 +1,13 @@
 // What the screen shows, and what each key does.
 import extra/term_ui as ui
-import extra/tui { Frame, Style }
+import extra/tui { Event, Frame, Style }
 import ./alphabet { Alphabet }
 import ./app { App }
 import ./breeder { Breeder }
 import ./genome { Genome, Locks, Trait }
 import ./glyph { cell_width }
+import ./kept { Kept }
+import ./skeleton { characters }
 import ./specimen { line_rows }
 import ./taste { wildest_step }
 
@@ -19,16 +21,20 @@ const min_specimen_columns = 2 * cell_width
 
 const history_rows = 4
 const no_preview = "Enlarge the terminal to see this generation."
+const keep_question = "Keep or release which character? Type its letter or digit, or Esc to cancel."
 
 pub fn show(edit state: App) {
   // Picking and going back only happen where a claim ties them to the screen.
   claim never uses Breeder.pick except [choosing]
   claim never uses Breeder.go_back except [browsing]
 
-  // Breeder's rules hold for the whole session, and a lock only changes by being toggled.
+  // Breeder's rules hold for the whole session, and a lock or a kept character only changes by
+  // being toggled.
   claim never uses Breeder.new
   claim never uses Breeder.lock except [App.toggle_lock]
   claim never uses Breeder.unlock except [App.toggle_lock]
+  claim never uses Breeder.keep except [App.toggle_kept]
+  claim never uses Breeder.release except [App.toggle_kept]
 
   // Every pick is remembered, and there's no way to quit without regard to it.
   claim never uses App.new
@@ -37,7 +43,7 @@ pub fn show(edit state: App) {
 
   ui.intercept_keys(event => {
     if event is :key(_, _) { state.notice.clear() }
-    false
+    state.is_asking_character and answer_character(edit state, event)
   })
 
   status_line(state)
@@ -51,9 +57,21 @@ pub fn show(edit state: App) {
   if state.is_confirming_quit { quit_dialog(edit state) }
 }
 
+// While k waits for its character, no key does its usual job. Returns false to pass a key on, which
+// it only does for those such as Ctrl-C.
+fn answer_character(edit state: App, event: Event) -> Bool {
+  :key(key, :plain) = event else return false
+  if key is :escape { state.is_asking_character = false }
+  if key is :char(char) and characters.find(char) is some(index) {
+    state.is_asking_character = false
+    state.toggle_kept(index)
+  }
+
+  true
+}
+
 fn quit_or_ask(edit state: App) {
-  spec favorite = (old state).breeder.favorite.genome
-  spec is_safe = favorite == genome.plain or (old state).saved.has(favorite)
+  spec is_safe = (old state).is_saved((old state).breeder.favorite)
   claim if is_safe and not (old state).has_unsaved_picks {
     ui.quit called
   } else {
@@ -81,8 +99,9 @@ fn quit_dialog(edit state: App) {
 }
 
 fn status_line(state: App) {
-  if not state.notice.is_empty() {
-    return ui.label(state.notice, style: Style { ..changed, bold: true })
+  message: Str = if state.is_asking_character { keep_question } else { state.notice }
+  if not message.is_empty() {
+    return ui.label(message, style: Style { ..changed, bold: true })
   }
 
   step = state.breeder.taste.step()
@@ -116,8 +135,11 @@ fn choosing(edit state: App) {
     }
 
     telltale = specimen.telltale(a, b)
-    show_specimen("A  your favorite", a, state.page, telltale, rows / 2)
-    show_specimen("B  a variation", b, state.page, telltale, rows / 2)
+    lists_kept = not a.kept.is_empty() and rows > 2 * min_specimen_rows
+    height = if lists_kept { (rows - 1) / 2 } else { rows / 2 }
+    show_specimen("A  your favorite", a, state.page, telltale, height)
+    show_specimen("B  a variation", b, state.page, telltale, height)
+    if lists_kept { kept_line(a.kept) }
     (picks_a, picks_b) = (ui.is_pressed(:char('a')), ui.is_pressed(:char('b')))
     if picks_a or picks_b {
       state.pick(if picks_a { :favorite } else { :challenger })
@@ -127,11 +149,12 @@ fn choosing(edit state: App) {
   trait_headings(state.breeder.locks)
   trait_row("A", a.genome, a.genome)
   trait_row("B", b.genome, a.genome)
+  if ui.is_pressed(:char('k')) { state.is_asking_character = true }
   if ui.is_pressed(:char('w')) { state.breeder.go_wild() }
   if ui.is_pressed(:char('h')) { state.open_history() }
   if ui.is_pressed(:char('s')) { state.save() }
   ui.label(
-    "a b pick   1-9 lock   h history   w wild   space more text   s save A   q quit",
+    "a b pick  1-9 lock  k keep  h history  w wild  space more text  s save A  q quit",
     style: muted,
   )
 }
@@ -162,10 +185,16 @@ fn browsing(edit state: App, index: Size) {
 
   // If the list leaves no row for that message, it takes the headings' place.
   if preview_rows == 0 { ui.label(no_preview) } else { trait_headings(state.breeder.locks) }
-  selected = ui.list("history", history.size, index, height: :fixed(history_rows), i => {
+
+  // The kept characters take one of the list's rows, so that the preview fits wherever it did
+  // without them.
+  kept = state.breeder.favorite.kept
+  list_rows = if kept.is_empty() { history_rows } else { history_rows - 1 }
+  selected = ui.list("history", history.size, index, height: :fixed(list_rows), i => {
     trait_row("{i + 1}", history[i].font.genome, state.breeder.favorite.genome)
   })
 
+  if not kept.is_empty() { kept_line(kept) }
   state.browsing = selected
   if is_previewed and revived is some(font) and ui.is_pressed(:enter) { state.go_back(index, font) }
   if ui.is_pressed(:escape) or ui.is_pressed(:char('h')) { state.browsing = none }
@@ -227,6 +256,10 @@ fn put_telltale(edit frame: Frame, font: Alphabet, char: Char) {
   column = (frame.columns / cell_width - 1) * cell_width
   frame.put(column, 0, " changed ", changed)
   if font.glyph(char) is some(drawn) { specimen.put_glyph(edit frame, drawn, column, 1, changed) }
+}
+
+fn kept_line(kept: Kept) {
+  ui.label("kept: {kept.names()}", style: Style { color: :magenta })
 }
 
 const row_name_width = 4

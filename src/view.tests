@@ -3,7 +3,8 @@ import crc
 import random
 import system { FakeDisk }
 import ./grids
-import ./helpers { close_pairs }
+import ./helpers { close_pairs, kept_from }
+import ./typeface
 
 with Fs, Disk, FileInfo, FileControl = FakeDisk.new()
 
@@ -509,4 +510,98 @@ test "in a long session, q asks exactly when A or a pick since the last save isn
       expect quitter.session.has_quit()
     }
   }
+}
+
+// The keys that keep or release each of these characters.
+fn keeping(names: Str) -> Text { names.char_list().map(char => "k{char}").join("") }
+
+const all_but_nine = "abcdefghijklmnopqrstuvwxyz012345678"
+
+test "k and a character keeps it and does nothing else, and it outlasts ten picks" {
+  var player = Player.new()
+  expect player.press("").lines()[23]
+    == "a b pick  1-9 lock  k keep  h history  w wild  space more text  s save A  q quit"
+  expect player.press("kgk1kqkb").contains("\nkept: bgq1\n") and not player.session.has_quit()
+  expect player.state.breeder.history.size == 1 and player.state.breeder.locks == Locks {}
+
+  _ = player.press("bbbbbbbbbbs")
+  (first, font) = (Alphabet.grow(genome.plain), player.state.breeder.favorite)
+  expect saved_text().lines()[11] == "kept: bgq1" and is_on_disk(font)
+  for char in characters {
+    expect font.glyph(char)
+      == if char is 'b' | 'g' | 'q' | '1' {
+        first.glyph(char)
+      } else {
+        typeface.draw(font.genome, char)
+      }
+  }
+}
+
+test "k's question ignores other keys, and Esc cancels it" {
+  var player = Player.new()
+  before = player.press("")
+  question = player.press("k")
+  expect question.contains("which character?") and player.press(" Gé\r{up}") == question
+  expect player.press(escape) == before
+}
+
+test "the history takes no k" {
+  var player = Player.new()
+  before = player.press("bh")
+  expect player.press("kg") == before
+}
+
+test "35 characters can be kept, and then picks vary the last" {
+  var player = Player.new()
+  _ = player.press(keeping(all_but_nine))
+  expect player.press("k9").contains("Keeping 9 would leave nothing to vary.")
+  for key in "babbab".chars {
+    screen = player.press("{key}")
+    (a, b) = (player.state.breeder.favorite, player.state.breeder.challenger)
+    expect screen.contains("\nkept: {all_but_nine}\n")
+    expect characters.filter(char => a.glyph(char) != b.glyph(char)) == ['9']
+    expect cell_at(screen, 70, row_under(screen, "─ A")) == grid_of(a, '9')
+    expect cell_at(screen, 70, row_under(screen, "─ B")) == grid_of(b, '9')
+  }
+
+  expect player.state.breeder.history.size == 5 and Fs.files.is_empty()
+  expect player.press("h").contains("\nkept: {all_but_nine}\n")
+}
+
+test "with a character kept, picks and going back still work on the smallest screens" {
+  var player = Player.new(size: (20, 23))
+  (a, b) = specimens(player.press("kgb"))
+  expect a != b and player.state.breeder.history.size == 2
+  player.session.resize((20, 16))
+  preview = player.press("h")
+  expect player.press("\r").contains("Went back")
+  expect_sample(preview, row_under(preview, "─ Generation 1"), player.state.breeder.favorite, [
+    "gl",
+  ])
+}
+
+test "a kept bold m comes back with generation 1, which is then unsaved until it's released" {
+  var player = Player.new(seed: 14)
+  _ = player.press("b")
+  (first, bold) = (Alphabet.grow(genome.plain), player.state.breeder.favorite)
+  expect bold.genome.label(:weight) == "bold"
+  mixed = Alphabet.grow(genome.plain, kept_from(bold, "m"))
+  _ = player.press("kmh")
+  for page in 1..10 {
+    preview = player.press(" ")
+    top = row_under(preview, "─ Generation 1, adjusted to your kept characters")
+    expect_sample(preview, top, mixed, specimen.page(page, 8, 2))
+  }
+
+  expect player.press("\rq").contains(favorite_question) and player.state.breeder.favorite == mixed
+  _ = player.press(escape)
+  _ = player.press("kms")
+  expect saved_text() == grids.text(first)
+}
+
+test "an alphabet counts as saved by its settings and its pixels, and not by what's kept" {
+  (keys, has_quit) = each(("kgq", true), ("bskgq", true), ("kgbsq", true), ("kgbskgq", false))
+  var player = Player.new()
+  expect player.press(keys).contains(favorite_question) != has_quit
+  expect player.session.has_quit() == has_quit
 }
