@@ -1,5 +1,7 @@
 // What the tests of several modules share.
 import ./alphabet { Alphabet }
+import ./genome
+import ./grids
 import ./kept { Kept }
 import ./skeleton { characters }
 
@@ -12,6 +14,36 @@ pub fn kept_from(font: Alphabet, names: Str) -> Kept {
   var kept = Kept.new()
   for char in names.chars { kept = kept.changed(index_of(char), font.glyph(char)) }
   kept
+}
+
+// What s writes at the start of a new session.
+pub fn plain_file() -> Text { grids.text(Alphabet.grow(genome.plain)) }
+
+// A character's 16 rows in a saved file.
+pub fn grid_in(file: Str, char: Char) -> List<Text> {
+  file.split_text("\n\n").list()[1 + index_of(char)].lines()[1..].map(row => "{row}")
+}
+
+pub fn with_grid(file: Str, char: Char, rows: [Text]) -> Text {
+  file.replace("\n{char}\n{grid_in(file, char).join("\n")}", "\n{char}\n{rows.join("\n")}")
+}
+
+// Each pixel is a row and a column, counted from 1.
+pub fn with_ink(file: Str, char: Char, pixels: [(Int, Int)]) -> Text {
+  var rows = grid_in(file, char)
+  for (row, column) in pixels {
+    rows[row - 1] = "{rows[row - 1][..column - 1]}#{rows[row - 1][column..]}"
+  }
+
+  with_grid(file, char, rows)
+}
+
+// The plain file, with a second bowl in its g.
+pub fn two_bowl_file() -> Text { with_ink(plain_file(), 'g', [(14, 2), (15, 2)]) }
+
+// The plain file, with the plain o as its c, and these pixels added to its o.
+pub fn o_as_c_file(pixels: [(Int, Int)]) -> Text {
+  with_ink(with_grid(plain_file(), 'c', grid_in(plain_file(), 'o')), 'o', pixels)
 }
 
 // A character's name, each of its rows as bits, and how many pixels of ink it has.
