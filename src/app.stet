@@ -26,10 +26,12 @@ pub type App {
   claim every method except [pick, save] { @has_unsaved_picks == old @has_unsaved_picks }
   claim every method except [save] { @saved == old @saved }
 
-pub fn App.new(seed: u64) -> App {
+pub fn App.new(seed: u64) -> App { App.of(Breeder.new(seed)) }
+
+// The breeder's favorite is the starting alphabet.
+pub fn App.of(take breeder: Breeder) -> App {
   claim result.saved == [Frozen.of(result.breeder.favorite)] and not result.has_unsaved_picks
 
-  breeder = Breeder.new(seed)
   App { saved: [Frozen.of(breeder.favorite)], breeder }
 }
 

@@ -77,17 +77,35 @@ pub fn Breeder.new(seed: u64) -> Breeder {
   claim every which: Trait { not result.locks.has(which) }
   claim result.taste.step() == 7
 
-  var seen = Seen.new(), nursery = Nursery.new(), rng = random.new(seed)
-  favorite = plain_alphabet
-
   // There's at least one variation to find.
   prove is_bold_different
-  prove is_variation(bold_alphabet, favorite, Locks {})
-  challenger = surely(
-    search.challenger(favorite, Locks {}, taste.wildest_step, edit seen, edit nursery, edit rng)
-  )
-  first = Generation { font: Frozen.of(favorite), taste: Taste.new() }
-  Breeder { favorite, challenger, taste: first.taste, history: [first], seen, nursery, rng }
+  prove is_variation(bold_alphabet, plain_alphabet, Locks {})
+  start(plain_alphabet, Taste.new(), seed, Nursery.new())
+}
+
+// Starts from an alphabet that she saved earlier.
+pub fn Breeder.open(take font: Alphabet, seed: u64) -> Breeder {
+  claim succeeds == has_variation(old font, Locks {})
+  claim if succeeds {
+    result.favorite == old font
+      and result.history.size == 1
+      and result.locks == Locks {}
+      and result.taste.step() == 3
+  }
+
+  var nursery = Nursery.new()
+  if not search.can_vary(font, Locks {}, edit nursery) { fail NothingToVary {} }
+  start(font, Taste.on_opening(), seed, nursery)
+}
+
+fn start(take favorite: Alphabet, taste: Taste, seed: u64, take nursery: Nursery) -> Breeder {
+  proved require has_variation(favorite, Locks {})
+
+  var seen = Seen.new(), rng = random.new(seed)
+  challenger =
+    surely(search.challenger(favorite, Locks {}, taste.step(), edit seen, edit nursery, edit rng))
+  first = Generation { font: Frozen.of(favorite), taste }
+  Breeder { favorite, challenger, taste, history: [first], seen, nursery, rng }
 }
 
 pub fn Breeder.pick(edit self, choice: Choice) {

@@ -4,20 +4,25 @@
 import cli
 import io
 import screen_io { ScreenIo }
+import system
 import terminal
 import extra/term_ui as ui
+import ./alphabet { Flaw }
 import ./app { App }
+import ./breeder { Breeder, NothingToVary }
+import ./reader { BadLine }
 import ./view
 
 // Breeds a pixel alphabet.
 data Options {
-  seed: u64?,  // the same seed and keys give the same alphabets
+  seed: u64?,       // the same seed and keys give the same alphabets
+  open: cli.File?,  // start from a saved alphabet, whose grids you may have edited
 }
 
-Options is cli.Cli
+Options is cli.Cli { open as "--open FILE" }
 
 // Nothing that's already on the disk is ever replaced or removed.
-claim never uses files except [io.save_new]
+claim never uses files except [io.read, io.save_new]
 
 // How long the program has to finish after a signal such as SIGTERM.
 const time_to_stop = 5s
@@ -35,9 +40,32 @@ fn run_on_screen(edit app: App) -> ui.Ending {
   ending
 }
 
+type CantOpen { reason: Text }
+
+fn open(path: Path, seed: u64) -> App {
+  App.of(Breeder.open(reader.parse(io.read(path)), seed)) catch e {
+    reason: Text = match e {
+      io.Error(error) => "{error.reason}"
+      BadLine(bad) => "line {bad.number}: {bad.reason}"
+      Flaw(flaw) => flaw.message()
+      NothingToVary(_) => "its kept and edited characters leave nothing to vary"
+    }
+
+    fail CantOpen { reason }
+  }
+}
+
 fn main() -> u8 {
   options = cli.read<Options>("breed") catch e { return cli.report(e) }
-  var app = App.new(options.seed else Random.bytes(8).load_le64(0))
+  seed = options.seed else Random.bytes(8).load_le64(0)
+  var app = if options.open is some(file) {
+    open(file.path(), seed) catch e {
+      return io.report(1, "breed: can't open {file}: {system.unquoted_line(e.reason)}")
+    }
+  } else {
+    App.new(seed)
+  }
+
   ending = run_on_screen(edit app) catch e {
     return io.report(1, "breed: can't use the terminal: {e}")
   }

@@ -2,6 +2,7 @@
 import sockets { FakeSignals }
 import system { FakeDisk, FakeEnv, FakeLog, FakeStdin, FakeStdout }
 import unix { FakeTerminal }
+import ./helpers { o_as_c_file, plain_file, two_bowl_file, with_ink }
 
 with Env = FakeEnv.new(),
   Fs, Disk, FileInfo, FileControl = FakeDisk.new(),
@@ -31,7 +32,7 @@ test "quitting anyway, with unsaved picks, is a success and writes no file" {
 
 test "Ctrl-C quits without asking, and isn't a success" {
   run_as_written()
-  Stdin.after(1s, each("\x03", "b\x03", "bh\r\x03"))
+  Stdin.after(1s, each("\x03", "b\x03", "bh\r\x03", "k\x03"))
   expect main() == 130
 }
 
@@ -45,4 +46,58 @@ test "the terminal is put back after SIGTERM" {
 test "it says so if there's no terminal" {
   Terminal.attached = false
   expect main() == 1 and Log.lines.any(line => line.contains("can't use the terminal"))
+}
+
+test "a saved file opens, and saves again with the same bytes" {
+  run_as_written()
+  Stdin.after(1s, "kgk1kqkbbbbbbbbbbbsq")
+  expect main() == 0
+  saved = copy Fs.files["alphabet-1.txt"]
+  expect saved.contains("\nkept: bgq1\n")
+
+  Env.arguments = ["--open", "alphabet-1.txt"]
+  Stdin.after(1s, "sq")
+  expect main() == 0
+  expect Fs.files["alphabet-1.txt"] == saved and Fs.files["alphabet-2.txt"] == saved
+}
+
+test "a seed repeats the offers for an opened file" {
+  run_as_written()
+  Fs.files["mine.txt"] = two_bowl_file().into_bytes()
+  for seed in ["1", "1", "2"] {
+    Env.arguments = ["--open", "mine.txt", "--seed", seed]
+    Stdin.after(1s, "bbsq")
+    expect main() == 0
+  }
+
+  expect Fs.files["alphabet-1.txt"] == Fs.files["alphabet-2.txt"]
+  expect Fs.files["alphabet-1.txt"] != Fs.files["alphabet-3.txt"]
+}
+
+// Expects the program to stop with one line, without taking over the screen.
+fn expect_refusal(reason: Str) {
+  Env.arguments = ["--open", "mine.txt"]
+  expect main() == 1 and Stdout.out.is_empty() and Terminal.mode is :normal
+  expect Log.lines == ["breed: can't open mine.txt: {reason}"]
+}
+
+test "a missing file is refused" { expect_refusal("no such file or folder") }
+
+test "a file that's refused is named, with the reason and what's at fault, and left as it was" {
+  plain = plain_file()
+  cases: List<(Text, Text)> = [
+    ("", `line 1: expected "cell: 10 x 16", but the file ends`),
+    (plain.replace("light", "heavy"), `line 5: expected "weight: " and one of light, bold, black`),
+    (with_ink(plain, 'a', [(13, 10)]), "line 26: a has ink in the last column"),
+    (with_ink(plain, 'l', [(14, 4)]), "l needs ink on the baseline, and none below it"),
+    (o_as_c_file([(7, 2), (7, 7)]), "c and o need to be at least three pixels apart"),
+    (
+      plain.replace("book\n", "book\nkept: abcdefghijklmnopqrstuvwxyz0123456789\n"),
+      "its kept and edited characters leave nothing to vary",
+    ),
+  ]
+  (file, reason) = each(cases)
+  Fs.files["mine.txt"] = copy file.bytes
+  expect_refusal(reason)
+  expect Fs.files.size == 1 and Fs.files["mine.txt"] == file.bytes
 }

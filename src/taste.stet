@@ -1,6 +1,7 @@
 // How settled the designer's taste is, which decides how far a variation may stray.
 
 pub const wildest_step = 7
+const opening_step = 3
 const certainty_per_notch = 4
 const max_certainty = (wildest_step - 1) * certainty_per_notch
 
@@ -18,6 +19,13 @@ pub fn Taste.new() -> Taste {
   claim result.step() == 7
 
   Taste { certainty: 0 }
+}
+
+// Her taste had mostly settled on an alphabet that she saved.
+pub fn Taste.on_opening() -> Taste {
+  claim result.step() == 3
+
+  Taste { certainty: (wildest_step - opening_step) * certainty_per_notch }
 }
 
 // The most notches by which a variation should differ from the favorite.

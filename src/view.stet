@@ -31,6 +31,7 @@ pub fn show(edit state: App) {
   // Breeder's rules hold for the whole session, and a lock or a kept character only changes by
   // being toggled.
   claim never uses Breeder.new
+  claim never uses Breeder.open
   claim never uses Breeder.lock except [App.toggle_lock]
   claim never uses Breeder.unlock except [App.toggle_lock]
   claim never uses Breeder.keep except [App.toggle_kept]
@@ -38,6 +39,7 @@ pub fn show(edit state: App) {
 
   // Every pick is remembered, and there's no way to quit without regard to it.
   claim never uses App.new
+  claim never uses App.of
   claim never uses Breeder.pick except [App.pick]
   claim never uses ui.quit except [quit_or_ask, quit_dialog]
 

@@ -3,7 +3,8 @@ import crc
 import random
 import system { FakeDisk }
 import ./grids
-import ./helpers { close_pairs, kept_from }
+import ./helpers { close_pairs, grid_in, kept_from, o_as_c_file, plain_file, two_bowl_file }
+import ./reader
 import ./typeface
 
 with Fs, Disk, FileInfo, FileControl = FakeDisk.new()
@@ -12,6 +13,13 @@ type Player { state: App, session: ui.Session }
 
 fn Player.new(seed: u64 = 1, size: (Int, Int) = (80, 24)) -> Player {
   Player { state: App.new(seed), session: ui.Session.new(size) }
+}
+
+fn Player.open(file: Str, seed: u64 = 1) -> Player {
+  Player {
+    state: App.of(Breeder.open(reader.parse(file), seed)),
+    session: ui.Session.new((80, 24)),
+  }
 }
 
 // Returns the text on the screen after these keys.
@@ -604,4 +612,56 @@ test "an alphabet counts as saved by its settings and its pixels, and not by wha
   var player = Player.new()
   expect player.press(keys).contains(favorite_question) != has_quit
   expect player.session.has_quit() == has_quit
+}
+
+test "an opened file is generation 1, with a limit of 3 notches that falls as usual" {
+  var player = Player.open(plain_file().replace("\n", each("\n", "\r\n")))
+  screen = player.press("")
+  expect screen.contains("generation 1   changes: fine ●●●○○○○ wild")
+  expect not screen.contains("kept") and not screen.contains("*")
+  expect player.state.breeder.challenger.genome.distance(genome.plain) == 3
+  expect player.press("a").contains("fine ●●●○○○○") and player.press("a").contains("fine ●●○○○○○")
+  expect player.press("w").contains("fine ●●●●●●●")
+}
+
+test "the opened alphabet is the starting one, so q quits at once" {
+  var player = Player.open(each(plain_file(), two_bowl_file()))
+  _ = player.press("q")
+  expect player.session.has_quit()
+}
+
+test "a hand-drawn g shows in both specimens, and comes back kept after it's released" {
+  mine = grid_in(two_bowl_file(), 'g')
+  var player = Player.open(two_bowl_file())
+  opened = player.press("")
+  released = player.press("kgx")
+  expect released.contains("generation 2 ") and not released.contains("kept")
+  expect cell_at(released, 0, row_under(released, "─ A")) == grid_in(plain_file(), 'g')
+  expect player.press("q").contains(favorite_question)
+  _ = player.press(escape)
+  player.go_back_to(1)
+  returned = player.press("x")
+  expect returned.contains("generation 3 ")
+  for screen in [opened, returned] {
+    expect screen.contains("\nkept: g\n")
+    for title in ["─ A", "─ B"] { expect cell_at(screen, 0, row_under(screen, title)) == mine }
+  }
+}
+
+test "a release names the characters in its way, and a clash keeps a generation from coming back" {
+  var player = Player.open(o_as_c_file([(7, 2), (7, 7), (13, 2)]))
+  opened = player.press("")
+  expect opened.contains("\nkept: co\n")
+  expect player.press("ko")
+    .contains("Not released: c and o need to be at least three pixels apart.")
+  expect player.press("x") == opened
+  expect player.press("kckox").contains("generation 3 ")
+  expect player.state.breeder.favorite == Alphabet.grow(genome.plain)
+
+  refusal = player.press("koh{up}")
+  before = player.state.breeder
+  expect refusal.contains("This generation can't come back") and not refusal.contains("█")
+  expect player.press("\r") == refusal and player.state.breeder.history == before.history
+  expect player.state.breeder.favorite == before.favorite
+    and player.state.breeder.challenger == before.challenger
 }
