@@ -90,6 +90,13 @@ pub fn Alphabet.grow(genome: Genome, kept: Kept = Kept.new()) -> Alphabet {
     }
   }
 
+  glyphs = draw_all(genome, kept)
+  inspect(glyphs)
+  Alphabet { genome, kept, glyphs }
+}
+
+// Draws the characters that aren't kept, and puts the kept ones in their places.
+pub fn draw_all(genome: Genome, kept: Kept) -> List<Glyph> {
   var glyphs = List<Glyph>()
   for done, char in characters {
     invariant glyphs.size == done
@@ -100,8 +107,7 @@ pub fn Alphabet.grow(genome: Genome, kept: Kept = Kept.new()) -> Alphabet {
     glyphs.push(kept.glyphs[done] else typeface.draw(genome, char) else fail Flaw.cramped(char))
   }
 
-  inspect(glyphs)
-  Alphabet { genome, kept, glyphs }
+  glyphs
 }
 
 // Keeps one more character, at the pixels that it has now.

@@ -27,6 +27,7 @@ pub fn Kept.changed(self, index: Size, drawn: Glyph?) -> Kept {
 }
 
 pub fn Kept.is_empty(self) -> Bool { @glyphs.all(drawn => drawn is none) }
+pub fn Kept.is_most(self) -> Bool { @glyphs.count(drawn => drawn is not none) > @glyphs.size / 2 }
 pub fn Kept.is_everything(self) -> Bool { @glyphs.all(drawn => drawn is not none) }
 
 // Each kept character has the pixels that it has among these glyphs.

@@ -21,9 +21,14 @@ pub fn Nursery.grow(edit self, genome: Genome, kept: Kept) -> Alphabet? {
     if font.genome == genome and font.kept == kept { result == font }
   }
 
-  if @flaws.get(genome) is some(known) and not known.involves(kept) { return none }
+  if @is_written_off(genome, kept) { return none }
   Alphabet.grow(genome, kept) catch flaw {
     if not flaw.involves(kept) { @flaws[genome] = flaw }
     return none
   }
+}
+
+// Whether it already knows that the genome is illegible with these characters kept.
+pub fn Nursery.is_written_off(self, genome: Genome, kept: Kept) -> Bool {
+  @flaws.get(genome) is some(flaw) and not flaw.involves(kept)
 }

@@ -73,7 +73,8 @@ pub fn challenger(
     invariant is_variation(best, favorite, locks) and notches(best.genome, favorite.genome) <= limit
 
     if best_pick == 0 or candidate.distance(favorite.genome) > limit { break }
-    if seen.known_last_pick(candidate) is some(known) and known >= best_pick { continue }
+    if nursery.is_written_off(candidate, favorite.kept) { continue }
+    if seen.quick_last_pick(candidate) is some(known) and known >= best_pick { continue }
     grown = first_unlike([candidate], favorite, edit nursery) else continue
     pick = seen.last_pick(grown)
     if pick < best_pick { (best, best_pick) = (grown, pick) }

@@ -1,5 +1,6 @@
 // Checks that the built program, PROGRAM, keeps up with the keys when locks leave few alphabets
-// legible. It's timed against itself with no locks, so that the machine's speed doesn't matter.
+// legible, or most characters are kept. It's timed against itself with neither, so that the
+// machine's speed doesn't matter.
 import exec
 import tasks
 
@@ -39,6 +40,11 @@ fn time_keys(seed: Int, opening: Str, repeated: Str, limit: Duration) -> Duratio
   elapsed
 }
 
+// The keys that keep or release this many characters. They leave x for last.
+fn keeping(count: Int) -> Text {
+  "abcdefghijklmnopqrstuvwyz0123456789x"[..count].char_list().map(char => "k{char}").join("")
+}
+
 fn main() {
   limit = time_keys(7, "b", "wa", 60s) * max_slowdown
 
@@ -57,4 +63,18 @@ fn main() {
 
   // The preview of a distant ancestor, with square and script locked.
   _ = time_keys(2696, "bbbb29h{up}{up}", " ", limit)
+
+  // Every key that searches, with more and more kept. At 35, keeping x is refused.
+  for count in [1, 18, 19, 30, 34, 35] {
+    for locks in ["", "12"] {
+      _ = time_keys(69, "b{locks}{keeping(count)}", "wawbh{up} \rk9k9kxkx", limit)
+    }
+  }
+
+  // The preview of an ancestor that can't come back, since its a would be the 36th to be kept.
+  _ = time_keys(7, "kab{keeping(35)}kxh", " ", limit)
+
+  // There are few ways to draw an x, so 300 wild picks show them all, and then every genome within
+  // the limit is a repeat. It's seven times as many keys.
+  _ = time_keys(7, "{keeping(35)}{"wa".repeat(300)}{"kaka".repeat(4)}", "wa", limit * 7)
 }
