@@ -665,3 +665,44 @@ test "a release names the characters in its way, and a clash keeps a generation 
   expect player.state.breeder.favorite == before.favorite
     and player.state.breeder.challenger == before.challenger
 }
+
+// Checks the text that an alphabet would be saved as, and opens it again.
+fn expect_sound(font: Alphabet, kept: Map<Char, List<Text>>) {
+  file = grids.text(font)
+  expect close_pairs(file) == [] and reader.parse(file) == font
+  for char in characters {
+    rows = grid_of(font, char)
+    expect rows[12].contains("#")
+      and rows[13..].join("").contains("#") == "gjpqy".contains("{char}")
+  }
+
+  for char, rows in kept { expect font.kept.has(char) and grid_in(file, char) == rows }
+}
+
+test "in a long session, kept characters hold still, and all that's shown is legible and opens again" {
+  set_time_limit(120s)
+  keys = "a b b b w h h 1 2 3 4 5 6 7 8 9 kc kc ko ko kg kh kn k9".words().list()
+  seed = u64(each(0..6))
+  file = if seed < 3 { o_as_c_file([(7, 2), (7, 7), (13, 2)]) } else { two_bowl_file() }
+  var player = Player.open(file, seed), rng = random.new(seed)
+  if seed % 3 == 0 { _ = player.press(keeping("abdefijklmpqrstuvwxyz012345678")) }
+  for _ in 0..80 {
+    key = keys[rng.below(keys.size)]
+    was = player.state.breeder.favorite
+    held = characters.filter(char => was.kept.has(char) and key != "k{char}")
+    kept = Map.of(held, char => (char, grid_of(was, char)))
+
+    _ = player.press(key)
+    if key == "h" {
+      _ = player.press("{up.repeat(rng.below(6))}\r")
+      _ = player.press(escape)
+    }
+
+    (a, b) = (player.state.breeder.favorite, player.state.breeder.challenger)
+    expect a.glyphs != b.glyphs and a.kept == b.kept
+    for font in [a, b] { expect_sound(font, kept) }
+  }
+
+  _ = player.press("s")
+  expect Player.open(saved_text()).state.breeder.favorite == player.state.breeder.favorite
+}
