@@ -90,6 +90,7 @@ pub fn Alphabet.grow(genome: Genome, kept: Kept = Kept.new()) -> Alphabet {
     }
   }
 
+  prove every i in 0..characters.size { kept.has(characters[i]) == (kept.glyphs[i] is not none) }
   glyphs = draw_all(genome, kept)
   inspect(glyphs)
   Alphabet { genome, kept, glyphs }
@@ -97,6 +98,20 @@ pub fn Alphabet.grow(genome: Genome, kept: Kept = Kept.new()) -> Alphabet {
 
 // Draws the characters that aren't kept, and puts the kept ones in their places.
 pub fn draw_all(genome: Genome, kept: Kept) -> List<Glyph> {
+  claim if succeeds {
+    result.size == characters.size and every i in 0..characters.size {
+      (kept.glyphs[i] else typeface.draw(genome, characters[i])) == result[i]
+    }
+  }
+
+  claim if fails Flaw(flaw) {
+    any i in 0..characters.size {
+      flaw == :cramped(characters[i])
+        and kept.glyphs[i] is none
+        and typeface.draw(genome, characters[i]) is none
+    }
+  }
+
   var glyphs = List<Glyph>()
   for done, char in characters {
     invariant glyphs.size == done
@@ -115,7 +130,20 @@ pub fn Alphabet.keeping(self, index: Size) -> Alphabet {
   require index < characters.size
   claim result.matches(self) and result.kept == @kept.changed(index, @glyphs[index])
 
-  Alphabet { genome: @genome, kept: @kept.changed(index, @glyphs[index]), glyphs: @glyphs }
+  @with_kept(@kept.changed(index, @glyphs[index]))
+}
+
+// The same alphabet with other characters kept, which have to include any that its traits don't
+// draw.
+pub fn Alphabet.with_kept(self, kept: Kept) -> Alphabet {
+  proved require kept.agrees_with(@glyphs)
+  proved require every i in 0..characters.size {
+    kept.glyphs[i] is not none or typeface.draw(@genome, characters[i]) == @glyphs[i]
+  }
+
+  claim result.matches(self) and result.kept == kept
+
+  Alphabet { genome: @genome, kept, glyphs: @glyphs }
 }
 
 // Returns none for a character that isn't in the alphabet, such as a space.
@@ -131,9 +159,16 @@ pub fn Alphabet.glyph(self, char: Char) -> Glyph? {
 
 // Whether both its settings and its pixels match. Which characters are kept doesn't count.
 pub fn Alphabet.matches(self, other: Alphabet) -> Bool {
-  claim result == (@genome == other.genome and @glyphs == other.glyphs)
-
   @genome == other.genome and @glyphs == other.glyphs
+}
+
+spec fn is_at_fault(flaw: Flaw, glyphs: [Glyph]) -> Bool {
+  glyphs.size == characters.size and any i in 0..characters.size {
+    (flaw == :off_baseline(characters[i]) and not is_on_baseline(characters[i], glyphs[i]))
+      or any j in 0..i {
+        flaw == :too_alike(characters[j], characters[i]) and not are_apart(glyphs[j], glyphs[i])
+      }
+  }
 }
 
 fn inspect(glyphs: [Glyph]) {
@@ -141,6 +176,9 @@ fn inspect(glyphs: [Glyph]) {
   claim succeeds == every i in 0..glyphs.size {
     is_on_baseline(characters[i], glyphs[i]) and every j in 0..i { are_apart(glyphs[j], glyphs[i]) }
   }
+
+  // The characters that it names really are at fault.
+  claim if fails Flaw(flaw) { is_at_fault(flaw, glyphs) }
 
   silhouettes = glyphs.map(drawn => silhouette(drawn))
   for i, drawn in glyphs {

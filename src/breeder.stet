@@ -8,6 +8,7 @@ import ./search { has_variation, is_near_enough, is_variation, surely }
 import ./seen { Seen }
 import ./skeleton { characters }
 import ./taste { Choice, Taste }
+import ./typeface
 
 // A favorite, and how settled her taste was when it became one.
 pub data Generation { font: Frozen<Alphabet>, taste: Taste }
@@ -36,7 +37,8 @@ pub type Breeder {
   }
   // Nothing else touches the locks at all, apart from locking.
   claim every method except [lock, unlock] { @locks == old @locks }
-  // They agree on each kept character, and it has the same pixels until it's released.
+  // They agree on each kept character, and it has the same pixels until it's released. `offer` is
+  // private, and only left out because `release` uses it.
   claim @favorite.kept == @challenger.kept
   claim every method except [release, offer] {
     every i in 0..characters.size {
@@ -223,15 +225,23 @@ pub fn Breeder.release(edit self, index: Size) {
 
 // What would be kept after going back: all that's kept now, and any other character of the ancestor
 // that its own traits don't draw.
-fn kept_on_return(favorite: Alphabet, ancestor: Alphabet) -> Kept {
-  favorite.kept.with_undrawn(ancestor.genome, ancestor.glyphs)
+spec fn is_kept_on_return(kept: Kept, now: Kept, ancestor: Alphabet) -> Bool {
+  every i in 0..characters.size {
+    if now.glyphs[i] is not none {
+      kept.glyphs[i] == now.glyphs[i]
+    } else if typeface.draw(ancestor.genome, characters[i]) == ancestor.glyphs[i] {
+      kept.glyphs[i] is none
+    } else {
+      kept.glyphs[i] == ancestor.glyphs[i]
+    }
+  }
 }
 
 // It has the locked traits and the kept characters that the generation would come back with.
 spec fn Breeder.could_stand_for(self, index: Size, font: Alphabet) -> Bool {
   index < @history.size
     and @locks.allow(@favorite.genome, font.genome)
-    and font.kept == kept_on_return(@favorite, @history[index].font)
+    and is_kept_on_return(font.kept, @favorite.kept, @history[index].font)
 }
 
 spec fn Breeder.is_nearest(self, index: Size, font: Alphabet) -> Bool {
@@ -262,17 +272,39 @@ pub fn Breeder.revived(edit self, index: Size) -> Alphabet? {
     font.matches(original)
   }
 
-  claim if result is some(font) { @is_revival(index, font) }
+  claim if result is some(font) {
+    @is_revival(index, font) and @favorite.kept.agrees_with(font.glyphs)
+  }
+
   claim every font: Alphabet {
     if @is_revival(index, font) { result is not none }
   }
+
+  // An ancestor that needs nothing more to be kept can always come back.
+  claim if is_kept_on_return(@favorite.kept, @favorite.kept, original) { result is not none }
 
   // It changes nothing that she could see, so the view may call it whenever it draws.
   claim @favorite == old @favorite and @challenger == old @challenger and @taste == old @taste
 
   ancestor = @history[index].font
-  kept = kept_on_return(@favorite, ancestor)
+  kept = @favorite.kept.with_undrawn(ancestor.genome, ancestor.glyphs)
+  prove if @favorite.kept.agrees_with(ancestor.glyphs) {
+    any font: Alphabet { font.matches(ancestor) and font.kept == kept }
+  } by {
+    prove ancestor.with_kept(kept).matches(ancestor)
+  }
+
+  prove every font: Alphabet {
+    if @could_stand_for(index, font) { font.kept == kept }
+  }
+
   nearest = try search.nearest(ancestor.genome, kept, @favorite, @locks, edit @nursery)
+
+  prove every font: Alphabet {
+    if @is_revival(index, font) { has_variation(nearest, @locks) }
+  } by {
+    search.one_varies_if_another_does(font, nearest, @locks)
+  }
 
   // If nothing more is kept, A or B is a variation of it, since they can't both look like it.
   if kept == @favorite.kept or search.can_vary(nearest, @locks, edit @nursery) {

@@ -1,7 +1,7 @@
 // The characters that hold their pixels, whatever the traits would draw.
 import ./genome { Genome }
 import ./glyph { Glyph }
-import ./skeleton { characters }
+import ./skeleton { characters, is_listed_once }
 import ./typeface
 
 // `glyphs` is in the order of `characters`, with none for each that the traits draw.
@@ -10,6 +10,12 @@ pub data Kept { glyphs: List<Glyph?> } where glyphs.size == characters.size
 pub fn Kept.new() -> Kept { Kept { glyphs: List.filled(characters.size, none) } }
 
 pub fn Kept.has(self, char: Char) -> Bool {
+  claim every i in 0..characters.size {
+    if characters[i] == char { result == (@glyphs[i] is not none) }
+  } by {
+    is_listed_once(i)
+  }
+
   characters.find(char) is some(index) and @glyphs[index] is not none
 }
 

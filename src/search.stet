@@ -18,6 +18,13 @@ pub spec fn has_variation(favorite: Alphabet, locks: Locks) -> Bool {
   any other: Alphabet { is_variation(other, favorite, locks) }
 }
 
+// An alphabet and its variation differ, so they can't both look like a third.
+pub proof fn one_varies_if_another_does(a: Alphabet, b: Alphabet, locks: Locks) {
+  claim if a.kept == b.kept and locks.allow(a.genome, b.genome) and has_variation(a, locks) {
+    has_variation(b, locks)
+  }
+}
+
 // It's within `step` notches of the favorite, or else no variation is nearer.
 pub spec fn is_near_enough(font: Alphabet, favorite: Alphabet, locks: Locks, step: Int) -> Bool {
   every other: Alphabet {
