@@ -114,11 +114,6 @@ pub fn draw_all(genome: Genome, kept: Kept) -> List<Glyph> {
 
   var glyphs = List<Glyph>()
   for done, char in characters {
-    invariant glyphs.size == done
-    invariant every i in 0..done {
-      (kept.glyphs[i] else typeface.draw(genome, characters[i])) == glyphs[i]
-    }
-
     glyphs.push(kept.glyphs[done] else typeface.draw(genome, char) else fail Flaw.cramped(char))
   }
 

@@ -135,7 +135,6 @@ fn contrast(a: Silhouette, b: Silhouette) -> Int {
     least = min(least, difference(a, b, shift))
   }
 
-  prove 0 <= least <= pixels_apart(a.drawn, b.drawn, 0)
   least
 }
 

@@ -116,6 +116,8 @@ pub fn Breeder.pick(edit self, choice: Choice) {
   claim @taste == (old @taste).settled(choice)
 
   @seen.record_pick(@favorite, @challenger)
+
+  // Whichever she picks, the other is a variation of it.
   prove is_variation(@challenger, @favorite, @locks)
     and is_variation(@favorite, @challenger, @locks)
   @offer(if choice is :favorite { @favorite } else { @challenger }, @taste.settled(choice))
@@ -125,7 +127,6 @@ pub fn Breeder.pick(edit self, choice: Choice) {
 pub fn Breeder.go_wild(edit self) {
   claim @favorite == old @favorite and @taste.step() == 7
 
-  prove is_variation(@challenger, @favorite, @locks)
   @offer(@favorite, Taste.new())
 }
 

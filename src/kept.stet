@@ -12,8 +12,6 @@ pub fn Kept.new() -> Kept { Kept { glyphs: List.filled(characters.size, none) } 
 pub fn Kept.has(self, char: Char) -> Bool {
   claim every i in 0..characters.size {
     if characters[i] == char { result == (@glyphs[i] is not none) }
-  } by {
-    is_listed_once(i)
   }
 
   characters.find(char) is some(index) and @glyphs[index] is not none

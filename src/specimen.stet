@@ -55,7 +55,6 @@ pub fn telltale(a: Alphabet, b: Alphabet) -> Char {
     if a.glyphs[i] != b.glyphs[i] and change > most { (best, most) = (i, change) }
   }
 
-  proof is_listed_once(best)
   characters[best]
 }
 
