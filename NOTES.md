@@ -60,3 +60,5 @@ None.
 - A file has to be in the saved form, apart from Windows line ends and missing or extra line ends at
   the end. So a `kept` line lists at least one character, each once, in the grids' order. Only a
   file's first fault is reported.
+- `--open` follows links, except one named `alphabet-*.txt` in the working folder. That's refused,
+  with an extra line about the program's limits. The file opens by its own path.

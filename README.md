@@ -17,11 +17,13 @@ Run it in a terminal of 80 by 24. A larger one shows more text.
     stet build
     tmp/main
     tmp/main --seed 7    # The same seed and keys give the same alphabets.
+    tmp/main --open alphabet-1.txt
 
 | Key | What it does |
 |-|-|
 | `a`, `b` | Picks that specimen. |
 | `1` to `9` | Locks a trait at A's setting, or unlocks it. |
+| `k` | Asks for a letter or a digit, and keeps it at A's pixels, or releases it if it's kept. Esc cancels. |
 | `h` | Opens the history. Choose an ancestor with the arrows, and press Enter to go back to it. Enter is ignored in a terminal under 20 by 16, which has no room for the preview. |
 | `w` | Makes the changes wild again. |
 | Space | Shows more sample text. The character that changed most is always at the right. |
@@ -31,15 +33,36 @@ Run it in a terminal of 80 by 24. A larger one shows more text.
 
 The traits are height (of short letters), roundness, weight (of stems), serifs, width, bars (the
 weight of horizontal strokes), reach (of ascenders and tails), slant and forms (alternate shapes for
-a, i, m, y and 0). A saved file lists them, and then has a 10 by 16 grid of `#` and `.` for each
-character.
+a, i, m, y and 0). A saved file lists them and any kept characters, and then has a 10 by 16 grid of
+`#` and `.` for each character.
 
 Italic comes in light and bold, but not in black. In bold italic, m and w have no room to slant, so
 they stay upright.
 
-**Any two of an alphabet's 36 characters differ by at least three pixels,** counted with one moved up
-to two columns sideways, to where they overlap best. Exactly three is enough. An alphabet that breaks
-this rule never appears as A, as B or in the history, so it can't be saved either.
+**Any two of an alphabet's 36 characters differ by at least three pixels,** however far one is moved
+sideways. Exactly three is enough. An alphabet that breaks this rule never appears as A, as B or in
+the history, so it can't be saved either.
+
+## Keeping characters
+
+A kept character has the same pixels in A, B, previews and saves, and the traits draw only the rest.
+Releasing it redraws it from A's traits, unless that would make A illegible. A keep, release or lock
+that would leave nothing to vary is refused.
+
+When you go back, your present locks and kept characters win. Any other character of the ancestor
+that its own traits don't draw is kept again. If that leaves nothing legible, or nothing to vary, the
+history says "This generation can't come back".
+
+## Opening a saved alphabet
+
+`--open FILE` starts from that file's traits, kept characters and grids, with no locks and a limit of
+3 notches. You may edit the grids first. A character that differs from what the traits draw is kept,
+just where you drew it. Each grid needs 16 rows of 10 pixels with the last column blank, ink in row
+13, and ink below that exactly if it's g, j, p, q or y. The three-pixel rule applies too.
+
+If the file can't be opened, the toy exits with code 1, and names it and its first fault:
+
+    breed: can't open mine.txt: line 26: a has ink in the last column
 
 ## What you can rely on
 
@@ -50,23 +73,33 @@ none can skip these checks, and that no other check turns an alphabet away.
 - Every character has ink on the baseline. g, j, p, q and y go below it, and no others do.
 - Every character fits the same cell. It's proved that fitting a drawing neither crops it nor adds to
   it, and only refuses one that's empty or too large.
-- Bowls and gaps stay open. Counting them is only tested.
+- Bowls and gaps stay open in the characters that the traits draw. Counting them is only tested.
 
 **Proved**
 - A locked trait keeps its setting in both specimens until you unlock it, even if you go back.
 - Locking or unlocking changes that one lock, and leaves A alone. Nothing else changes a lock. One is
   only refused if it would leave no legible variation.
+- A kept character keeps its pixels in both specimens and in previews until you release it, even if
+  you go back.
+- Keeping leaves A's pixels alone, and releasing leaves its traits alone. Either is only refused if it
+  would leave no legible variation, or a release would make A illegible. Then A and B stay as they
+  were.
 - There's always a variation to offer, and its pixels differ from A's.
-- The limit on change starts at 7 notches, where a notch is one step on one trait's scale. It falls by
-  one for every two picks of A or four of B, down to 1, and a pick never raises it.
-- B is within that limit whenever the locks allow a legible variation that near. Otherwise it's as
-  near as any.
+- The limit on change starts at 7 notches, or 3 for an opened file, where a notch is one step on one
+  trait's scale. It falls by one for every two picks of A or four of B, down to 1, and a pick never
+  raises it.
+- B is within that limit whenever the locks and kept characters allow a legible variation that near.
+  Otherwise it's as near as any.
 - Each new favorite joins the history with the limit of that moment. No generation is ever removed or
   changed.
-- Going back restores the ancestor's limit, and its very pixels. If a lock is in the way, you get the
-  nearest legible alphabet that the locks allow. The preview shows no alphabet but that one.
+- Going back restores the ancestor's limit, and its very pixels. If a lock or a kept character is in
+  the way, you get the nearest legible alphabet that they allow. It's only refused if there's none, or
+  nothing would be left to vary. The preview shows no alphabet but that one.
 - A save writes a header and then exactly A's 36 grids, and only counts if the write succeeded. The
-  program's only way to touch a file is to create a new one.
+  program can only read a file or create a new one, so an opened file is never changed.
+- Once a file's traits, `kept` line and grids have been read, the alphabet has exactly those traits and
+  pixels, and keeps just the characters that are listed or edited. Those three parts of any alphabet
+  give that very alphabet back. Reading them from the text is only tested.
 - The block characters that are drawn are the alphabet's own pixels.
 - A pick is only taken after both specimens have been laid out, with a character in which they
   differ. If a specimen's area is at least 20 by 9, that character is drawn whole inside it, and
@@ -89,16 +122,19 @@ none can skip these checks, and that no other check turns an alphabet away.
 - Which weights italic comes in. Bold italic comes with every setting of the other seven traits, and
   only its m and w stay upright.
 - Variations make use of the limit, and all come up before any comes round again, unless a new lock
-  turns B into one that you've seen. Settings that draw the same pixels count as one variation.
-- Keys stay quick when locks leave few alphabets legible.
-- Each key does its own job, A is the upper specimen, and the preview appears.
+  or keep turns B into one that you've seen. Settings that show the same pixels count as one variation.
+- Keys stay quick when locks leave few alphabets legible, and however many characters are kept.
+- Each key does its own job, A is the upper specimen, the preview appears, and kept characters are
+  listed.
 - The sample text's pages show every character.
-- A saved file's header names its traits, and a save takes the next free name, even if two are made
-  at once.
+- A saved file's header names its traits and kept characters, and a save takes the next free name,
+  even if two are made at once.
+- A saved file opens again with the same traits, pixels and kept characters. One that isn't in the
+  saved form is refused, and the message names the line or the characters at fault.
 - Which question `q` asks, that it appears, and what each key does in it. Ctrl-C doesn't ask.
 - Enter is ignored under 20 columns, and works from 20 by 16 up. A smaller terminal asks to be
   enlarged.
 
-The tests try all 31,104 combinations of traits. 14,317 are legible enough to offer, and the tests
-check the three-pixel rule again on the saved text of each. They draw 12,650 different alphabets,
-since round and oval can look the same.
+The tests try all 31,104 combinations of traits, with nothing kept. 14,317 are legible enough to
+offer, and the tests check the three-pixel rule again on the saved text of each. They draw 12,650
+different alphabets, since round and oval can look the same.

@@ -193,8 +193,7 @@ pub fn Breeder.keep(edit self, index: Size) {
     else fail NothingToVary {}
   adjusted = search.first_unlike([@challenger.genome], favorite, edit @nursery) else fresh
 
-  // If nothing was legible within the step, keeping this character may have made something nearer
-  // so.
+  // If nothing was legible within the step, there may be something nearer now.
   limit = max(@taste.step(), fresh.genome.distance(favorite.genome))
   @challenger = if adjusted.genome.distance(favorite.genome) <= limit { adjusted } else { fresh }
   @favorite = favorite
@@ -265,8 +264,7 @@ pub fn Breeder.revived(edit self, index: Size) -> Alphabet? {
   require index < @history.size
   spec original = (old @history)[index].font
 
-  // Unless a lock or a kept character is in the way, it has the ancestor's settings and very
-  // pixels.
+  // Unless a lock or a kept character is in the way, it has the ancestor's settings and pixels.
   claim if result is some(font)
       and @locks.allow(@favorite.genome, original.genome)
       and @favorite.kept.agrees_with(original.glyphs) {
