@@ -1,7 +1,10 @@
 # Notes
 
 ## Open questions
-None.
+- My text is to have the specimen's whole width, but A and B may draw a whole page of it alike, and
+  rule 4 says that I can always see a difference. Rule 4 wins: on just those pages the "changed"
+  character comes back, and if the page is full it pushes the end of the text to an extra page. So at
+  80 by 24, `variable` is then `variabl` and `e`. Is that the right way to make room?
 
 ## Rules that must always hold
 1. Every character fits the same cell and sits on the same baseline, kept and hand-drawn ones too.
@@ -21,6 +24,8 @@ None.
 11. A kept character never changes by a pixel until I release it, in A, B, previews or saves.
 12. Any file that the toy saves opens again with the same traits, pixels and kept characters.
 13. A file that I open is never changed or repaired.
+14. No key that I type into the text ever picks, locks, keeps, saves or quits, apart from Ctrl-C.
+15. Paging shows every letter and digit of my text, in order, in each alphabet's own pixels.
 
 ## Other rules
 - A variation is at most 7 notches from the favorite at first. That falls by one for every two picks
@@ -46,6 +51,16 @@ None.
 - If that would be illegible, the nearest legible settings come back, as the preview shows. If there
   are none, or nothing would be left to vary, "This generation can't come back" replaces the preview,
   and Enter is ignored.
+- While I'm choosing, `t` asks for a text on the top line, which starts empty and scrolls if it's too
+  narrow. It takes up to 40 lowercase letters, digits and spaces, typed or pasted. Backspace removes
+  the last, Enter sets the text, Esc cancels and Ctrl-C quits. All else is ignored, even Ctrl-Z.
+- My text replaces the sample in A, B and previews, from its first page. Spaces at its ends are
+  dropped, and a run of them counts as one. A blank text brings back the built-in sample's first page.
+- Setting a text changes nothing but what the specimens show. It isn't saved, and never makes `q` ask.
+- My text wraps at the specimen's whole width. Only if A and B draw a page of it alike does the
+  "changed" character appear, in the last cell of the first line that leaves it free. If none does,
+  the last line's last word, or the last letter of its only word, moves to an extra page. A pick made
+  there returns to the page that it came from.
 - Picks are ignored while the terminal is too small for both specimens (under 20 by 23).
 - Where there's no room for the history's preview (under 20 by 16), it says "Enlarge the terminal to
   see this generation.", as far as that fits, and Enter is ignored. The arrows and Esc still work.
