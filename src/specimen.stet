@@ -8,14 +8,18 @@ import ./skeleton { characters, is_listed_once }
 pub const line_rows = cell_height / 2
 
 // It has every character, and sets the easily confused ones side by side.
-const sample = "glyphs 1il 0o8 sphinx of black quartz judge my vow 01234 56789 5s 2z 6b 9gq rn m uv"
+pub const sample =
+  "glyphs 1il 0o8 sphinx of black quartz judge my vow 01234 56789 5s 2z 6b 9gq rn m uv"
 
-// Breaks the sample into lines. A word is only split if it's longer than a line.
-fn lines(cells: Int) -> List<Text> {
+// What a specimen shows at one time. The telltale is a character that's set apart from the text.
+pub data Sheet { lines: List<Text>, telltale: Char? = none }
+
+// Breaks a text into lines. A word is only split if it's longer than a line.
+fn wrap(text: Str, cells: Int) -> List<Text> {
   require cells >= 1
 
   var found = List<Text>()
-  for word in sample.words() {
+  for word in text.words() {
     for start in 0..word.size by cells {
       piece = word[start..].first_bytes(cells)
       if edit found.last() is some(line) and line.size + 1 + piece.size <= cells {
@@ -29,11 +33,11 @@ fn lines(cells: Int) -> List<Text> {
   found
 }
 
-// Returns one screenful of the sample. After the last page comes the first again.
-pub fn page(number: Size, cells: Int, line_count: Int) -> List<Text> {
+// Returns one screenful of a text. After the last page comes the first again.
+pub fn page(text: Str, number: Size, cells: Int, line_count: Int) -> List<Text> {
   require cells >= 1 and line_count >= 1
 
-  all = lines(cells)
+  all = wrap(text, cells)
   start = number % all.size.ceil_div(line_count) * line_count
   copy all[start..].first_items(line_count)
 }

@@ -8,7 +8,7 @@ import ./genome { Genome, Locks, Trait }
 import ./glyph { cell_width }
 import ./kept { Kept }
 import ./skeleton { characters }
-import ./specimen { line_rows }
+import ./specimen { Sheet, line_rows }
 import ./taste { wildest_step }
 
 const muted = Style { dim: true }
@@ -119,12 +119,12 @@ fn status_line(state: App) {
 fn choosing(edit state: App) {
   // A pick is only taken while both specimens are shown, with a character in which they differ.
   claim before Breeder.pick(pair, _) {
-    any show_specimen(_, font, _, shown, height) returned _ {
+    any show_specimen(_, font, shown, height) returned _ {
       font == pair.favorite
         and height >= 9
-        and shown is some(char)
+        and shown.telltale is some(char)
         and pair.favorite.glyph(char) != pair.challenger.glyph(char)
-        and show_specimen(font: pair.challenger, telltale: shown, rows: height) called
+        and show_specimen(font: pair.challenger, sheet: shown, rows: height) called
     }
   }
 
@@ -136,11 +136,13 @@ fn choosing(edit state: App) {
       return ui.text("Enlarge the terminal to see both specimens.")
     }
 
-    telltale = specimen.telltale(a, b)
     lists_kept = not a.kept.is_empty() and rows > 2 * min_specimen_rows
     height = if lists_kept { (rows - 1) / 2 } else { rows / 2 }
-    show_specimen("A  your favorite", a, state.page, telltale, height)
-    show_specimen("B  a variation", b, state.page, telltale, height)
+    (cells, line_count) = text_area(columns, height)
+    lines = specimen.page(specimen.sample, state.page, cells - 1, line_count)
+    sheet = Sheet { lines, telltale: specimen.telltale(a, b) }
+    show_specimen("A  your favorite", a, sheet, height)
+    show_specimen("B  a variation", b, sheet, height)
     if lists_kept { kept_line(a.kept) }
     (picks_a, picks_b) = (ui.is_pressed(:char('a')), ui.is_pressed(:char('b')))
     if picks_a or picks_b {
@@ -164,12 +166,12 @@ fn choosing(edit state: App) {
 fn browsing(edit state: App, index: Size) {
   // The preview never shows any alphabet but the one that Enter brings back.
   claim before App.go_back(_, chosen, ancestor) {
-    chosen == index and every show_specimen(_, font, _, _, _) returned _ { font == ancestor }
+    chosen == index and every show_specimen(_, font, _, _) returned _ { font == ancestor }
   }
 
   // Enter is only taken while that preview is laid out, with room for a line of text.
   claim before App.go_back(_, _, ancestor) {
-    any show_specimen(_, font, _, _, height) returned _ { font == ancestor and height >= 9 }
+    any show_specimen(_, font, _, height) returned _ { font == ancestor and height >= 9 }
   }
 
   revived = state.breeder.revived(index)
@@ -181,7 +183,9 @@ fn browsing(edit state: App, index: Size) {
 
     font = revived else return ui.text("This generation can't come back", style: changed)
     title = "Generation {index + 1}{caveat(font, history[index].font, state.breeder.locks)}"
-    show_specimen(title, font, state.page, none, rows)
+    (cells, line_count) = text_area(columns, rows)
+    lines = specimen.page(specimen.sample, state.page, cells, line_count)
+    show_specimen(title, font, Sheet { lines }, rows)
     is_previewed = true
   })
 
@@ -211,20 +215,22 @@ fn caveat(revived: Alphabet, ancestor: Alphabet, locks: Locks) -> Str {
   if is_lock_in_way { ", adjusted to your locks" } else { ", adjusted to your kept characters" }
 }
 
-fn show_specimen(title: Str, font: Alphabet, page: Size, telltale: Char?, rows: Size) {
-  claim before paint_specimen(_, _, painted, _, char) { painted == font and char == telltale }
-
-  ui.canvas(
-    height: :fixed(rows),
-    (edit frame) => paint_specimen(edit frame, title, font, page, telltale),
-  )
+// How many cells a specimen of this size has on each line, and how many lines under its title.
+fn text_area(columns: Size, rows: Size) -> (Int, Int) {
+  (columns / cell_width, (rows - 1) / line_rows)
 }
 
-fn paint_specimen(edit frame: Frame, title: Str, font: Alphabet, page: Size, telltale: Char?) {
+fn show_specimen(title: Str, font: Alphabet, sheet: Sheet, rows: Size) {
+  claim before paint_specimen(_, _, set_in, painted) { set_in == font and painted == sheet }
+
+  ui.canvas(height: :fixed(rows), (edit frame) => paint_specimen(edit frame, title, font, sheet))
+}
+
+fn paint_specimen(edit frame: Frame, title: Str, font: Alphabet, sheet: Sheet) {
   claim before specimen.typeset(_, set_in, _, _, _, _) { set_in == font }
 
   // Given room, the telltale is drawn, and nothing is drawn over it.
-  claim if telltale is some(char) and old frame.columns >= 20 and old frame.rows >= 9 {
+  claim if sheet.telltale is some(char) and old frame.columns >= 20 and old frame.rows >= 9 {
     put_telltale(font: font, char: char) called
   }
 
@@ -235,12 +241,11 @@ fn paint_specimen(edit frame: Frame, title: Str, font: Alphabet, page: Size, tel
   frame.put(1, 0, " {title} ", Style { color: :cyan, bold: true })
   if columns < min_specimen_columns or rows < min_specimen_rows { return }
 
-  cells = columns / cell_width - if telltale is none { 0 } else { 1 }
-  for i, line in specimen.page(page, cells, (rows - 1) / line_rows) {
+  for i, line in sheet.lines {
     specimen.typeset(edit frame, font, line, 0, 1 + i * line_rows, Style {})
   }
 
-  if telltale is some(char) { put_telltale(edit frame, font, char) }
+  if sheet.telltale is some(char) { put_telltale(edit frame, font, char) }
 }
 
 // It takes the frame's last whole cell.

@@ -74,7 +74,12 @@ test "each specimen reads back as its own alphabet's pixels, with the changed ch
     cells = columns / 10 - 1
     for (title, font) in [("─ A", a), ("─ B", b)] {
       top = row_under(screen, title)
-      expect_sample(screen, top, font, specimen.page(player.state.page, cells, line_count))
+      expect_sample(
+        screen,
+        top,
+        font,
+        specimen.page(specimen.sample, player.state.page, cells, line_count),
+      )
       expect cell_at(screen, 10 * cells, top) == grid_of(font, specimen.telltale(a, b))
     }
   }
@@ -598,7 +603,7 @@ test "a kept bold m comes back with generation 1, which is then unsaved until it
   for page in 1..10 {
     preview = player.press(" ")
     top = row_under(preview, "─ Generation 1, adjusted to your kept characters")
-    expect_sample(preview, top, mixed, specimen.page(page, 8, 2))
+    expect_sample(preview, top, mixed, specimen.page(specimen.sample, page, 8, 2))
   }
 
   expect player.press("\rq").contains(favorite_question) and player.state.breeder.favorite == mixed
