@@ -8,8 +8,13 @@ import ./taste { Choice }
 
 pub type App {
   pub breeder: Breeder,
+  // Her own sample text, if it has replaced the built-in one.
+  pub readonly text: Text? = none,
   // Which part of the sample text is showing.
-  pub page: Size = 0,
+  pub readonly page: Size = 0,
+  // Whether she has gone on to what the telltale pushed off that page. It's not counted in `page`,
+  // since it comes and goes with B, and a pick mustn't turn to another part of the text.
+  pub is_on_overflow: Bool = false,
   // The selected generation, while she's looking through the history.
   pub browsing: Size? = none,
   // Whether k is waiting for its character.
@@ -41,6 +46,7 @@ pub fn App.pick(edit self, choice: Choice) {
     == (old @has_unsaved_picks or (choice is :challenger and not @is_saved(picked)))
 
   @breeder.pick(choice)
+  @is_on_overflow = false
   if choice is :challenger and @has_unsaved_favorite() { @has_unsaved_picks = true }
 }
 
@@ -96,6 +102,18 @@ pub fn App.toggle_kept(edit self, index: Size) {
   }
 
   @notice = "Released {char}."
+}
+
+// A blank text brings back the built-in sample.
+pub fn App.set_text(edit self, take text: Text) {
+  @text = if text.is_blank() { none } else { text }
+  @page = 0
+  @is_on_overflow = false
+}
+
+pub fn App.turn_page(edit self) {
+  @page += 1
+  @is_on_overflow = false
 }
 
 // Starts at the favorite's parent, if it has one.

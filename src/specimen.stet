@@ -11,8 +11,22 @@ pub const line_rows = cell_height / 2
 pub const sample =
   "glyphs 1il 0o8 sphinx of black quartz judge my vow 01234 56789 5s 2z 6b 9gq rn m uv"
 
-// What a specimen shows at one time. The telltale is a character that's set apart from the text.
-pub data Sheet { lines: List<Text>, telltale: Char? = none }
+// What a specimen shows at one time.
+pub data Sheet { lines: List<Text>, telltale: Telltale? = none }
+
+// A character in which A and B differ. It isn't part of the text, and takes this line's last cell.
+pub data Telltale { char: Char, line: Size = 0 }
+
+pub spec fn Sheet.tells_apart(self, a: Alphabet, b: Alphabet) -> Bool {
+  if @telltale is some(shown) { return a.glyph(shown.char) != b.glyph(shown.char) }
+  has_difference(@lines, a, b)
+}
+
+spec fn has_difference(lines: [Text], a: Alphabet, b: Alphabet) -> Bool {
+  any line in lines {
+    any char in line.char_list() { a.glyph(char) != b.glyph(char) }
+  }
+}
 
 // Breaks a text into lines. A word is only split if it's longer than a line.
 fn wrap(text: Str, cells: Int) -> List<Text> {
@@ -42,8 +56,49 @@ pub fn page(text: Str, number: Size, cells: Int, line_count: Int) -> List<Text> 
   copy all[start..].first_items(line_count)
 }
 
+// Lays out a page of the built-in sample, which always has the telltale beside it.
+pub fn sample_sheet(number: Size, a: Alphabet, b: Alphabet, cells: Int, line_count: Int) -> Sheet {
+  require cells >= 2 and line_count >= 1
+
+  lines = page(sample, number, cells - 1, line_count)
+  Sheet { lines, telltale: Telltale { char: telltale(a, b) } }
+}
+
+// Lays out a page of her own text, which only has the telltale if it would otherwise look the same
+// in both alphabets. If the page is full, that pushes its end to a second sheet, the overflow.
+pub fn own_sheets(
+  lines: [Text],
+  a: Alphabet,
+  b: Alphabet,
+  cells: Int,
+  line_count: Int,
+) -> (Sheet, Sheet?) {
+  require cells >= 2 and line_count >= 1
+
+  if lines.any(line => line.char_list().any(char => a.glyph(char) != b.glyph(char))) {
+    return (Sheet { lines }, none)
+  }
+
+  char = telltale(a, b)
+  free = lines.find_where(line => line.size < cells) else lines.size
+  if free < line_count {
+    return (Sheet { lines, telltale: Telltale { char, line: free } }, none)
+  }
+
+  last = lines.size - 1
+  (start, end) = cut_end(lines[last])
+  shortened = Sheet { lines: lines[..last] + [start], telltale: Telltale { char, line: last } }
+  (shortened, Sheet { lines: [end], telltale: Telltale { char } })
+}
+
+// Splits off a line's last word, or its last letter if it's all one word.
+fn cut_end(line: Str) -> (Text, Text) {
+  if line.cut_last(' ') is (start, some(word)) { return (start, word) }
+  (line[..line.size - 1], line[line.size - 1..])
+}
+
 // Returns the character in which two alphabets differ most. A fine change may miss all of the text
-// that fits on the screen, so this one is always shown beside it.
+// that fits on the screen, so this one is shown beside it.
 pub fn telltale(a: Alphabet, b: Alphabet) -> Char {
   claim if a.glyphs != b.glyphs { a.glyph(result) != b.glyph(result) }
 

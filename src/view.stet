@@ -8,7 +8,7 @@ import ./genome { Genome, Locks, Trait }
 import ./glyph { cell_width }
 import ./kept { Kept }
 import ./skeleton { characters }
-import ./specimen { Sheet, line_rows }
+import ./specimen { Sheet, Telltale, line_rows }
 import ./taste { wildest_step }
 
 const muted = Style { dim: true }
@@ -50,7 +50,7 @@ pub fn show(edit state: App) {
 
   status_line(state)
   if state.browsing is some(index) { browsing(edit state, index) } else { choosing(edit state) }
-  if ui.is_pressed(:char(' ')) { state.page += 1 }
+  if ui.is_pressed(:char(' ')) { state.turn_page() }
   for i, digit in "123456789".char_list() {
     if ui.is_pressed(:char(digit)) { state.toggle_lock(Trait.all[i]) }
   }
@@ -122,8 +122,7 @@ fn choosing(edit state: App) {
     any show_specimen(_, font, shown, height) returned _ {
       font == pair.favorite
         and height >= 9
-        and shown.telltale is some(char)
-        and pair.favorite.glyph(char) != pair.challenger.glyph(char)
+        and shown.tells_apart(pair.favorite, pair.challenger)
         and show_specimen(font: pair.challenger, sheet: shown, rows: height) called
     }
   }
@@ -139,11 +138,11 @@ fn choosing(edit state: App) {
     lists_kept = not a.kept.is_empty() and rows > 2 * min_specimen_rows
     height = if lists_kept { (rows - 1) / 2 } else { rows / 2 }
     (cells, line_count) = text_area(columns, height)
-    lines = specimen.page(specimen.sample, state.page, cells - 1, line_count)
-    sheet = Sheet { lines, telltale: specimen.telltale(a, b) }
+    (sheet, is_overflow_next) = current_sheet(state, cells, line_count)
     show_specimen("A  your favorite", a, sheet, height)
     show_specimen("B  a variation", b, sheet, height)
     if lists_kept { kept_line(a.kept) }
+    if is_overflow_next and ui.is_pressed(:char(' ')) { state.is_on_overflow = true }
     (picks_a, picks_b) = (ui.is_pressed(:char('a')), ui.is_pressed(:char('b')))
     if picks_a or picks_b {
       state.pick(if picks_a { :favorite } else { :challenger })
@@ -161,6 +160,18 @@ fn choosing(edit state: App) {
     "a b pick  1-9 lock  k keep  h history  w wild  space more text  s save A  q quit",
     style: muted,
   )
+}
+
+// Returns what A and B show, and whether Space goes on to this page's overflow.
+fn current_sheet(state: App, cells: Int, line_count: Int) -> (Sheet, Bool) {
+  a = state.breeder.favorite
+  b = state.breeder.challenger
+  text = state.text else return (specimen.sample_sheet(state.page, a, b, cells, line_count), false)
+  lines = specimen.page(text, state.page, cells, line_count)
+  match specimen.own_sheets(lines, a, b, cells, line_count) {
+    (_, some(overflow)) if state.is_on_overflow => (overflow, false)
+    (first, overflow) => (first, overflow is not none)
+  }
 }
 
 fn browsing(edit state: App, index: Size) {
@@ -184,7 +195,7 @@ fn browsing(edit state: App, index: Size) {
     font = revived else return ui.text("This generation can't come back", style: changed)
     title = "Generation {index + 1}{caveat(font, history[index].font, state.breeder.locks)}"
     (cells, line_count) = text_area(columns, rows)
-    lines = specimen.page(specimen.sample, state.page, cells, line_count)
+    lines = specimen.page(state.text else specimen.sample, state.page, cells, line_count)
     show_specimen(title, font, Sheet { lines }, rows)
     is_previewed = true
   })
@@ -230,8 +241,8 @@ fn paint_specimen(edit frame: Frame, title: Str, font: Alphabet, sheet: Sheet) {
   claim before specimen.typeset(_, set_in, _, _, _, _) { set_in == font }
 
   // Given room, the telltale is drawn, and nothing is drawn over it.
-  claim if sheet.telltale is some(char) and old frame.columns >= 20 and old frame.rows >= 9 {
-    put_telltale(font: font, char: char) called
+  claim if sheet.telltale is some(telltale) and old frame.columns >= 20 and old frame.rows >= 9 {
+    put_telltale(font: font, telltale: telltale) called
   }
 
   claim after put_telltale returned _ { Frame.put never called }
@@ -245,13 +256,13 @@ fn paint_specimen(edit frame: Frame, title: Str, font: Alphabet, sheet: Sheet) {
     specimen.typeset(edit frame, font, line, 0, 1 + i * line_rows, Style {})
   }
 
-  if sheet.telltale is some(char) { put_telltale(edit frame, font, char) }
+  if sheet.telltale is some(telltale) { put_telltale(edit frame, font, telltale) }
 }
 
-// It takes the frame's last whole cell.
-fn put_telltale(edit frame: Frame, font: Alphabet, char: Char) {
+// It takes its line's last whole cell.
+fn put_telltale(edit frame: Frame, font: Alphabet, telltale: Telltale) {
   proved require frame.columns >= 10 and frame.rows >= 9
-  claim if font.glyph(char) is some(own) {
+  claim if font.glyph(telltale.char) is some(own) {
     last specimen.put_glyph(_, drawn, left, top, _) returned _
       and drawn == own
       and 0 <= left <= old frame.columns - 10
@@ -261,8 +272,10 @@ fn put_telltale(edit frame: Frame, font: Alphabet, char: Char) {
   claim after specimen.put_glyph returned _ { Frame.put never called }
 
   column = (frame.columns / cell_width - 1) * cell_width
-  frame.put(column, 0, " changed ", changed)
-  if font.glyph(char) is some(drawn) { specimen.put_glyph(edit frame, drawn, column, 1, changed) }
+  frame.put(column, 0, if telltale.line == 0 { " changed " } else { " changed ↓" }, changed)
+  if font.glyph(telltale.char) is some(drawn) {
+    specimen.put_glyph(edit frame, drawn, column, 1 + telltale.line * line_rows, changed)
+  }
 }
 
 fn kept_line(kept: Kept) {

@@ -711,3 +711,107 @@ test "in a long session, kept characters hold still, and all that's shown is leg
   _ = player.press("s")
   expect Player.open(saved_text()).state.breeder.favorite == player.state.breeder.favorite
 }
+
+// Reads a specimen's lines back from its pixels, with ? for a cell that isn't this alphabet's.
+fn read_back(screen: Str, title: Str, font: Alphabet, line_count: Int = 1) -> Text {
+  top = row_under(screen, title)
+  cells = screen.lines()[top - 1].char_count() / 10
+  names = Map.of(characters + [' '], char => (grid_of(font, char), char))
+  var text = ""
+  for line in 0..line_count {
+    for i in 0..cells {
+      text.push_char(names.get(cell_at(screen, 10 * i, top + 8 * line)) else '?')
+    }
+
+    text = "{text.trim_end()}\n"
+  }
+
+  text.trim_end()
+}
+
+// Expects A and B to show each of these in turn, and presses Space after each.
+fn Player.expect_pages(edit self, pages: [Text], line_count: Int = 1) {
+  for page in pages {
+    screen = @press("")
+    expect read_back(screen, "─ A", @state.breeder.favorite, line_count) == page
+    expect read_back(screen, "─ B", @state.breeder.challenger, line_count) == page
+    _ = @press(" ")
+  }
+}
+
+test "her text gets the whole width of A, B and the preview" {
+  var player = Player.new()
+  player.state.set_text("variable")
+  expect not player.press("").contains("changed")
+  player.expect_pages(["variable", "variable"])
+  expect read_back(player.press("bh"), "─ Generation 1", Alphabet.grow(genome.plain)) == "variable"
+}
+
+test "her text starts at its first page, and wraps as the sample does" {
+  var player = Player.new()
+  _ = player.press("   ")
+  player.state.set_text("minimum variable 1il")
+  player.expect_pages(["minimum", "variable", "1il", "minimum"])
+  player.state.set_text("minimum variable 1il")
+  player.expect_pages(["minimum"])
+  player.session.resize((120, 45))
+  player.expect_pages(["minimum\nvariable 1il", "minimum\nvariable 1il"], line_count: 2)
+}
+
+// A and B can only differ in their 9.
+fn Player.varying_nine(text: Str, size: (Int, Int) = (80, 24)) -> Player {
+  var player = Player.new(size: size)
+  _ = player.press(keeping(all_but_nine))
+  player.state.set_text(text)
+  player
+}
+
+test "only a page that A and B draw alike has the changed character" {
+  var player = Player.varying_nine("minimum 12345 19")
+  expect player.press("").count(" changed ─") == 2
+  player.expect_pages(["minimum9"])
+  expect not player.press("").contains("changed")
+  player.expect_pages(["12345 19", "minimum9"])
+}
+
+test "the changed character takes a lower line's free cell before it moves any text" {
+  (text, page) = each(("variable", "variable\n       9"), ("variable sum", "variable\nsum    9"))
+  var player = Player.varying_nine(text, (80, 45))
+  expect player.press("").count(" changed ↓") == 2
+  player.expect_pages([page, page], line_count: 2)
+}
+
+test "the changed character pushes the end of a full page to an extra one" {
+  var player = Player.varying_nine("variable int sums x")
+  player.expect_pages(["variabl9", "e      9", "int    9", "sums   9", "x      9", "variabl9"])
+  player.state.set_text("variable function")
+  player.session.resize((80, 45))
+  player.expect_pages(["variable\nfunctio9", "n      9", "variable\nfunctio9"], line_count: 2)
+  player.state.set_text("ab19c")
+  player.session.resize((20, 23))
+  player.expect_pages(["a9", "b9", "19", "c9", "a9"])
+}
+
+test "a pick stays at the same part of her text, as extra pages come and go" {
+  var player = Player.new(), was_cut = Set<Bool>()
+  player.state.set_text("resource nonsense x")
+  _ = player.press(" ")
+  for _ in 0..40 {
+    screen = player.press("a")
+    expect read_back(screen, "─ A", player.state.breeder.favorite).starts_with("nonsens")
+    was_cut.add(screen.contains("changed"))
+
+    // If there's an extra page, the next pick is made there.
+    if screen.contains("changed") { _ = player.press(" ") }
+  }
+
+  expect was_cut.size == 2
+}
+
+test "a preview has no changed character, and so no extra page" {
+  var player = Player.varying_nine("variable function sum")
+  font = player.state.breeder.favorite
+  for (keys, page) in [(" h", "variable\nfunction"), (" ", "sum"), (" ", "variable\nfunction")] {
+    expect read_back(player.press(keys), "─ Generation 1", font, line_count: 2) == page
+  }
+}
