@@ -53,7 +53,8 @@
   and Enter is ignored.
 - While I'm choosing, `t` asks for a text on the top line, which starts empty and scrolls if it's too
   narrow. It takes up to 40 lowercase letters, digits and spaces, typed or pasted. Backspace removes
-  the last, Enter sets the text, Esc cancels and Ctrl-C quits. All else is ignored, even Ctrl-Z.
+  the last, and so does Ctrl-H, which some terminals send for it. Enter sets the text, Esc cancels and
+  Ctrl-C quits. All else is ignored, even Ctrl-Z.
 - My text replaces the sample in A, B and previews, from its first page. Spaces at its ends are
   dropped, and a run of them counts as one. A blank text brings back the built-in sample's first page.
 - Setting a text changes nothing but what the specimens show. It isn't saved, and never makes `q` ask.

@@ -10,6 +10,8 @@ pub type App {
   pub breeder: Breeder,
   // Her own sample text, if it has replaced the built-in one.
   pub readonly text: Text? = none,
+  // What she has typed so far, while t is asking for a text.
+  pub draft: Text? = none,
   // Which part of the sample text is showing.
   pub readonly page: Size = 0,
   // Whether she has gone on to what the telltale pushed off that page. It's not counted in `page`,
@@ -107,6 +109,7 @@ pub fn App.toggle_kept(edit self, index: Size) {
 // A blank text brings back the built-in sample.
 pub fn App.set_text(edit self, take text: Text) {
   @text = if text.is_blank() { none } else { text }
+  @draft = none
   @page = 0
   @is_on_overflow = false
 }

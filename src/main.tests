@@ -32,7 +32,7 @@ test "quitting anyway, with unsaved picks, is a success and writes no file" {
 
 test "Ctrl-C quits without asking, and isn't a success" {
   run_as_written()
-  Stdin.after(1s, each("\x03", "b\x03", "bh\r\x03", "k\x03"))
+  Stdin.after(1s, each("\x03", "b\x03", "bh\r\x03", "k\x03", "btsum\x03"))
   expect main() == 130
 }
 

@@ -22,6 +22,8 @@ const min_specimen_columns = 2 * cell_width
 const history_rows = 4
 const no_preview = "Enlarge the terminal to see this generation."
 const keep_question = "Keep or release which character? Type its letter or digit, or Esc to cancel."
+const text_prompt = "Your text: "
+const max_text_size = 40
 
 pub fn show(edit state: App) {
   // Picking and going back only happen where a claim ties them to the screen.
@@ -45,6 +47,7 @@ pub fn show(edit state: App) {
 
   ui.intercept_keys(event => {
     if event is :key(_, _) { state.notice.clear() }
+    if answer_text(edit state, event) { return true }
     state.is_asking_character and answer_character(edit state, event)
   })
 
@@ -70,6 +73,27 @@ fn answer_character(edit state: App, event: Event) -> Bool {
   }
 
   true
+}
+
+// While t asks for a text, it takes every key but Ctrl-C. Returns false to pass a key on.
+fn answer_text(edit state: App, event: Event) -> Bool {
+  edit draft = state.draft else return false
+  match event {
+    :key(:char('c'), :ctrl) => return false
+    :key(:char(char), :plain) => type_char(edit draft, char)
+    :paste(pasted) => for char in pasted.chars { type_char(edit draft, char) }
+    // Some terminals send Backspace as Ctrl-H.
+    :key(:backspace, :plain) | :key(:char('h'), :ctrl) => _ = draft.pop()
+    :key(:enter, :plain) => state.set_text(draft)
+    :key(:escape, :plain) => state.draft = none
+    else => {}
+  }
+
+  true
+}
+
+fn type_char(edit draft: Text, char: Char) {
+  if draft.size < max_text_size and (char == ' ' or characters.has(char)) { draft.push_char(char) }
 }
 
 fn quit_or_ask(edit state: App) {
@@ -101,6 +125,7 @@ fn quit_dialog(edit state: App) {
 }
 
 fn status_line(state: App) {
+  if state.draft is some(draft) { return draft_line(draft) }
   message: Str = if state.is_asking_character { keep_question } else { state.notice }
   if not message.is_empty() {
     return ui.label(message, style: Style { ..changed, bold: true })
@@ -113,6 +138,17 @@ fn status_line(state: App) {
     ui.label(
       "generation {state.breeder.history.size}   changes: fine {"●".repeat(step)}{"○".repeat(wildest_step - step)} wild"
     )
+  })
+}
+
+// If it's too long for the terminal, its start scrolls off, so that she sees what she's typing.
+fn draft_line(draft: Str) {
+  ui.canvas(height: :fixed(1), (edit frame) => {
+    line = "{text_prompt}{draft}"
+    cursor = min(line.size, frame.columns - 1)
+    frame.put(cursor - line.size, 0, line, Style { ..changed, bold: true })
+    frame.put(text_prompt.size + max_text_size + 2, 0, "Enter sets it, Esc cancels", muted)
+    frame.cursor = (cursor, 0)
   })
 }
 
@@ -153,11 +189,12 @@ fn choosing(edit state: App) {
   trait_row("A", a.genome, a.genome)
   trait_row("B", b.genome, a.genome)
   if ui.is_pressed(:char('k')) { state.is_asking_character = true }
+  if ui.is_pressed(:char('t')) { state.draft = "" }
   if ui.is_pressed(:char('w')) { state.breeder.go_wild() }
   if ui.is_pressed(:char('h')) { state.open_history() }
   if ui.is_pressed(:char('s')) { state.save() }
   ui.label(
-    "a b pick  1-9 lock  k keep  h history  w wild  space more text  s save A  q quit",
+    "a b pick  1-9 lock  k keep  h back  w wild  t text  space more  s save A  q quit",
     style: muted,
   )
 }

@@ -533,7 +533,7 @@ const all_but_nine = "abcdefghijklmnopqrstuvwxyz012345678"
 test "k and a character keeps it and does nothing else, and it outlasts ten picks" {
   var player = Player.new()
   expect player.press("").lines()[23]
-    == "a b pick  1-9 lock  k keep  h history  w wild  space more text  s save A  q quit"
+    == "a b pick  1-9 lock  k keep  h back  w wild  t text  space more  s save A  q quit"
   expect player.press("kgk1kqkb").contains("\nkept: bgq1\n") and not player.session.has_quit()
   expect player.state.breeder.history.size == 1 and player.state.breeder.locks == Locks {}
 
@@ -741,7 +741,7 @@ fn Player.expect_pages(edit self, pages: [Text], line_count: Int = 1) {
 
 test "her text gets the whole width of A, B and the preview" {
   var player = Player.new()
-  player.state.set_text("variable")
+  _ = player.press("tvariable\r")
   expect not player.press("").contains("changed")
   player.expect_pages(["variable", "variable"])
   expect read_back(player.press("bh"), "─ Generation 1", Alphabet.grow(genome.plain)) == "variable"
@@ -750,9 +750,9 @@ test "her text gets the whole width of A, B and the preview" {
 test "her text starts at its first page, and wraps as the sample does" {
   var player = Player.new()
   _ = player.press("   ")
-  player.state.set_text("minimum variable 1il")
+  _ = player.press("tminimum variable 1il\r")
   player.expect_pages(["minimum", "variable", "1il", "minimum"])
-  player.state.set_text("minimum variable 1il")
+  _ = player.press("tminimum variable 1il\r")
   player.expect_pages(["minimum"])
   player.session.resize((120, 45))
   player.expect_pages(["minimum\nvariable 1il", "minimum\nvariable 1il"], line_count: 2)
@@ -762,7 +762,7 @@ test "her text starts at its first page, and wraps as the sample does" {
 fn Player.varying_nine(text: Str, size: (Int, Int) = (80, 24)) -> Player {
   var player = Player.new(size: size)
   _ = player.press(keeping(all_but_nine))
-  player.state.set_text(text)
+  _ = player.press("t{text}\r")
   player
 }
 
@@ -784,17 +784,17 @@ test "the changed character takes a lower line's free cell before it moves any t
 test "the changed character pushes the end of a full page to an extra one" {
   var player = Player.varying_nine("variable int sums x")
   player.expect_pages(["variabl9", "e      9", "int    9", "sums   9", "x      9", "variabl9"])
-  player.state.set_text("variable function")
+  _ = player.press("tvariable function\r")
   player.session.resize((80, 45))
   player.expect_pages(["variable\nfunctio9", "n      9", "variable\nfunctio9"], line_count: 2)
-  player.state.set_text("ab19c")
+  _ = player.press("tab19c\r")
   player.session.resize((20, 23))
   player.expect_pages(["a9", "b9", "19", "c9", "a9"])
 }
 
 test "a pick stays at the same part of her text, as extra pages come and go" {
   var player = Player.new(), was_cut = Set<Bool>()
-  player.state.set_text("resource nonsense x")
+  _ = player.press("tresource nonsense x\r")
   _ = player.press(" ")
   for _ in 0..40 {
     screen = player.press("a")
@@ -814,4 +814,76 @@ test "a preview has no changed character, and so no extra page" {
   for (keys, page) in [(" h", "variable\nfunction"), (" ", "sum"), (" ", "variable\nfunction")] {
     expect read_back(player.press(keys), "─ Generation 1", font, line_count: 2) == page
   }
+}
+
+const backspace = "\x7f"
+
+test "keys that are typed into the text don't do their usual jobs" {
+  var player = Player.new()
+  screen = player.press("tbash 19 quick kwt\r")
+  expect screen.contains("generation 1   changes: fine ●●●●●●● wild")
+  expect not screen.contains("kept") and not screen.contains("*")
+  expect not player.session.has_quit() and Fs.files.is_empty()
+  player.expect_pages(["bash 19", "quick", "kwt", "bash 19"])
+  _ = player.press("q")
+  expect player.session.has_quit()
+}
+
+test "the top line shows what's typed, Backspace removes the last, and spare spaces are dropped" {
+  rub_out = each(backspace, "\x08")
+  var player = Player.new()
+  expect player.press("t{rub_out}  Min_i   maxx").starts_with("Your text:   ini   maxx ")
+  expect player.press(rub_out).starts_with("Your text:   ini   max ")
+  _ = player.press("\r")
+  player.expect_pages(["ini max", "ini max"])
+}
+
+test "t's question ignores other keys" {
+  var player = Player.new()
+  question = player.press("tsum")
+  key = each("B", "é", "\t", up, "\x1b[3~", "\x1bq", "\x11", "\x15", "\x1a")
+  expect player.press(key) == question and not player.session.has_quit()
+}
+
+test "a paste is typed into the text, and its line ends don't set it" {
+  var player = Player.new()
+  expect player.press("t\x1b[200~max_Size\rq\x1b[201~").starts_with("Your text: maxizeq ")
+}
+
+test "the text stops at 40 characters" {
+  var player = Player.new()
+  expect player.press("t{all_but_nine}9abcdef").lines()[0].trim_end()
+    == "Your text: {all_but_nine}9abcd  Enter sets it, Esc cancels"
+  _ = player.press("\r")
+  player.expect_pages(["abcdefgh", "ijklmnop", "qrstuvwx", "yz012345", "6789abcd", "abcdefgh"])
+}
+
+test "a narrow top line scrolls to the end of what's typed" {
+  var player = Player.new(size: (20, 23))
+  expect player.press("t{all_but_nine}").lines()[0].trim_end() == "qrstuvwxyz012345678"
+}
+
+test "Esc leaves the text alone, and a blank one brings back the sample" {
+  var player = Player.new()
+  (start, question) = (player.press(""), player.press("t").lines()[0])
+  mine = player.press("variable\r")
+  expect player.press("t").lines()[0] == question
+  _ = player.press("sum")
+  expect player.press(escape) == mine
+  player.expect_pages(["variable"])
+  expect player.press(each("t  \r", "t\r")) == start
+}
+
+test "the smallest screen pages through her text, and a save leaves the text out" {
+  var player = Player.new(size: (20, 23))
+  _ = player.press("tvariable\r")
+  player.expect_pages(["va", "ri", "ab", "le", "va"])
+  _ = player.press("s")
+  expect saved_text() == plain_file()
+}
+
+test "t asks for no text in the history, or in k's or q's question" {
+  var player = Player.new()
+  expect not player.press(each("bht", "kt", "bqt")).contains("Your text")
+  expect player.state.draft is none
 }

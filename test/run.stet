@@ -33,7 +33,9 @@ fn main() {
   wait_for(terminal, edit screen, "●●●●●●●")
   terminal.add("aa".bytes)
   wait_for(terminal, edit screen, "●●●●●●○")
-  terminal.add("bs".bytes)
+  terminal.add("tquick".bytes)
+  wait_for(terminal, edit screen, "Your text: quick")
+  terminal.add("\rbs".bytes)
   wait_for(terminal, edit screen, "Saved A as alphabet-1.txt")
   if not io.read_text("alphabet-1.txt").contains("\n9\n") { panic("the grids weren't saved") }
   terminal.add("q".bytes)
