@@ -441,8 +441,11 @@ test "any keys leave two specimens that differ on the screen" (seed: u64, choice
   _ = player.press("")
   for choice in choices {
     events = player.session.active_events()
+    was_typing = player.state.draft is not none
     player.session.send_event(events[choice % events.size])
-    screen = player.press("")
+
+    // Enter isn't among those events, and without it t would take all the keys that are left.
+    screen = player.press(if was_typing { "\r" } else { "" })
     if player.session.has_quit() { return }
     if player.state.browsing is none and not player.state.is_confirming_quit {
       (a, b) = specimens(screen)
@@ -886,4 +889,64 @@ test "t asks for no text in the history, or in k's or q's question" {
   var player = Player.new()
   expect not player.press(each("bht", "kt", "bqt")).contains("Your text")
   expect player.state.draft is none
+}
+
+test "no key that's typed into the text changes anything but the text" {
+  var player = Player.new(seed: 7)
+  _ = player.press(each("", "b3kga"))
+  before = copy player.state
+  for byte in 0..128 {
+    if byte is 3 | 13 | 27 { continue }  // Ctrl-C, Enter and Esc end the question.
+
+    // The key comes first, with Alt, and then beyond the 40th character.
+    key = Char(u8(byte))
+    for keys in ["t{key}", "{escape}{key}", "{"x".repeat(40)}{key}", "\r"] {
+      _ = player.press(keys)
+    }
+
+    expect player.state.draft is none and player.state.text is not none
+    (was, now) = (before.breeder, player.state.breeder)
+    expect now.favorite == was.favorite and now.challenger == was.challenger
+    expect now.locks == was.locks and now.taste == was.taste
+    expect now.history == was.history and player.state.browsing is none
+    expect player.state.has_unsaved_work() == before.has_unsaved_work()
+    expect not player.session.has_quit() and Fs.files.is_empty()
+  }
+}
+
+// Reads a specimen's letters and digits back, without the changed character, which is the one that
+// A and B don't share.
+fn Player.letters_shown(self, screen: Str, title: Str, font: Alphabet, line_count: Int) -> Text {
+  (a, b) = (@state.breeder.favorite, @state.breeder.challenger)
+  chars = read_back(screen, title, font, line_count).char_list().filter(char => not char.is_space())
+  alike = chars.filter(char => a.glyph(char) == b.glyph(char))
+  has_telltale = screen.contains(" changed ")
+  expect if has_telltale { alike.size == chars.size - 1 } else { alike.size < chars.size }
+  (if has_telltale { alike } else { chars }).map(char => "{char}").join("")
+}
+
+test "with random texts, paging shows every letter in order, and A and B differ on every page" {
+  set_time_limit(120s)
+  (columns, rows, line_count) = each((20, 23, 1), (39, 41, 2), (80, 24, 1), (45, 60, 3))
+  seed = u64(columns)
+  var player = Player.new(seed, (columns, rows)), rng = random.new(seed)
+  _ = player.press(keeping("abc"))
+  for round in 0..24 {
+    // Kept letters make for pages that A and B draw alike.
+    keys = ["abc", "abc ", "abcabcabc  n1", "{all_but_nine}9     "][round % 4].char_list()
+    var text = "a"
+    for _ in 0..rng.below(40) { text.push_char(keys[rng.below(keys.size)]) }
+
+    var screen = player.press("{if rng.below(2) == 0 { "a" } else { "b" }}t{text}\r"), shown = ""
+    (a, b) = (player.state.breeder.favorite, player.state.breeder.challenger)
+    twice = text.replace(" ", "").repeat(2)
+    while shown.size < twice.size {
+      page = player.letters_shown(screen, "─ A", a, line_count)
+      expect not page.is_empty() and page == player.letters_shown(screen, "─ B", b, line_count)
+      shown.add(page)
+      screen = player.press(" ")
+    }
+
+    expect shown == twice
+  }
 }
