@@ -108,6 +108,8 @@ pub fn App.toggle_kept(edit self, index: Size) {
 
 // A blank text brings back the built-in sample.
 pub fn App.set_text(edit self, take text: Text) {
+  claim identical(@breeder, old @breeder)
+
   @text = if text.is_blank() { none } else { text }
   @draft = none
   @page = 0

@@ -17,6 +17,18 @@ pub data Sheet { lines: List<Text>, telltale: Telltale? = none }
 // A character in which A and B differ. It isn't part of the text, and takes this line's last cell.
 pub data Telltale { char: Char, line: Size = 0 }
 
+// All of it is within these cells and lines, and the telltale covers none of the text.
+pub spec fn Sheet.fits(self, cells: Int, line_count: Int) -> Bool {
+  lines_fit(@lines, cells, line_count)
+    and if @telltale is some(shown) {
+      shown.line < line_count and (shown.line >= @lines.size or @lines[shown.line].size < cells)
+    }
+}
+
+pub spec fn lines_fit(lines: [Text], cells: Int, line_count: Int) -> Bool {
+  lines.size <= line_count and every line in lines { line.size <= cells }
+}
+
 pub spec fn Sheet.tells_apart(self, a: Alphabet, b: Alphabet) -> Bool {
   if @telltale is some(shown) { return a.glyph(shown.char) != b.glyph(shown.char) }
   has_difference(@lines, a, b)
@@ -28,28 +40,90 @@ spec fn has_difference(lines: [Text], a: Alphabet, b: Alphabet) -> Bool {
   }
 }
 
+// A text's letters and digits, in order.
+spec fn letters(text: [u8]) -> [u8] { text.filter(byte => byte is 'a'..='z' | '0'..='9') }
+spec fn letters_in(lines: [Text]) -> [u8] { lines.flat_map(line => letters(line.bytes)) }
+
 // Breaks a text into lines. A word is only split if it's longer than a line.
 fn wrap(text: Str, cells: Int) -> List<Text> {
   require cells >= 1
+  claim letters_in(result) == letters(text.bytes)
+  claim every line in result { line.size <= cells }
 
   var found = List<Text>()
+  proof words_have_the_letters(text.bytes)
   for word in text.words() {
+    invariant every line in found { line.size <= cells }
+    invariant letters_in(found) + _rest.remaining().flat_map(next => letters(next))
+      == letters(text.bytes)
+
+    spec earlier = letters_in(found)
     for start in 0..word.size by cells {
-      piece = word[start..].first_bytes(cells)
+      invariant every line in found { line.size <= cells }
+      invariant letters_in(found) == earlier + letters(word.bytes[..min(start, word.size)])
+
+      piece = word[start..min(start + cells, word.size)]
+      spec was = found
       if edit found.last() is some(line) and line.size + 1 + piece.size <= cells {
         line.add(" {piece}")
+        spec last = was.size - 1
+        prove letters(found[last].bytes) == letters(was[last].bytes) + letters(piece.bytes)
+        prove was == was[..last] + [was[last]] and found == was[..last] + [found[last]]
+        prove letters_in(was) == letters_in(was[..last]) + letters(was[last].bytes)
+        prove letters_in(found) == letters_in(was[..last]) + letters(found[last].bytes)
       } else {
         found.push(piece)
       }
+
+      prove letters_in(found) == letters_in(was) + letters(piece.bytes)
+      prove word.bytes[..min(start + cells, word.size)] == word.bytes[..start] + piece.bytes
     }
+
+    prove letters_in(found) == earlier + letters(word.bytes)
   }
 
   found
 }
 
+proof fn words_have_the_letters(text: [u8]) {
+  decreases text.size
+  claim text.word_list().flat_map(word => letters(word)) == letters(text)
+
+  start = text.word_start(0)
+  prove letters(text[..start]) == []
+  if start < text.size {
+    end = text.word_end(start + 1)
+    words_have_the_letters(text[end..])
+    prove text == text[..start] + text[start..end] + text[end..]
+  }
+}
+
+spec fn nth_page(lines: [Text], number: Int, line_count: Int) -> [Text] {
+  require number >= 0 and line_count >= 1
+
+  lines[min(number * line_count, lines.size)..min((number + 1) * line_count, lines.size)]
+}
+
+// One round of pages has every line, in order.
+pub proof fn pages_have_every_line(lines: [Text], line_count: Int) {
+  require line_count >= 1
+  claim first_pages(lines, lines.size.ceil_div(line_count), line_count) == lines
+}
+
+spec fn first_pages(lines: [Text], count: Int, line_count: Int) -> [Text] {
+  require count >= 0 and line_count >= 1
+  claim result == lines[..min(count * line_count, lines.size)]
+
+  if count == 0 { return [] }
+  first_pages(lines, count - 1, line_count) + nth_page(lines, count - 1, line_count)
+}
+
 // Returns one screenful of a text. After the last page comes the first again.
 pub fn page(text: Str, number: Size, cells: Int, line_count: Int) -> List<Text> {
   require cells >= 1 and line_count >= 1
+  spec lines = wrap(text, cells)
+  claim result == nth_page(lines, number % lines.size.ceil_div(line_count), line_count)
+  claim lines_fit(result, cells, line_count)
 
   all = wrap(text, cells)
   start = number % all.size.ceil_div(line_count) * line_count
@@ -59,6 +133,8 @@ pub fn page(text: Str, number: Size, cells: Int, line_count: Int) -> List<Text> 
 // Lays out a page of the built-in sample, which always has the telltale beside it.
 pub fn sample_sheet(number: Size, a: Alphabet, b: Alphabet, cells: Int, line_count: Int) -> Sheet {
   require cells >= 2 and line_count >= 1
+  claim result.fits(cells, line_count) and result.telltale is not none
+  claim if a.glyphs != b.glyphs { result.tells_apart(a, b) }
 
   lines = page(sample, number, cells - 1, line_count)
   Sheet { lines, telltale: Telltale { char: telltale(a, b) } }
@@ -74,6 +150,21 @@ pub fn own_sheets(
   line_count: Int,
 ) -> (Sheet, Sheet?) {
   require cells >= 2 and line_count >= 1
+  proved require lines_fit(lines, cells, line_count)
+  spec sheets = if result.1 is some(overflow) { [result.0, overflow] } else { [result.0] }
+  claim every sheet in sheets { sheet.fits(cells, line_count) }
+  claim if a.glyphs != b.glyphs {
+    every sheet in sheets { sheet.tells_apart(a, b) }
+  }
+
+  claim sheets.flat_map(sheet => letters_in(sheet.lines)) == letters_in(lines)
+
+  // The text gives up no more room than it has to.
+  spec is_full = lines.size == line_count and every line in lines { line.size == cells }
+  claim (result.0.telltale is none) == has_difference(lines, a, b)
+  claim if has_difference(lines, a, b) or not is_full {
+    result.0.lines == lines and result.1 is none
+  }
 
   if lines.any(line => line.char_list().any(char => a.glyph(char) != b.glyph(char))) {
     return (Sheet { lines }, none)
@@ -93,6 +184,9 @@ pub fn own_sheets(
 
 // Splits off a line's last word, or its last letter if it's all one word.
 fn cut_end(line: Str) -> (Text, Text) {
+  claim result.0.size < line.size and result.1.size < max(line.size, 2)
+  claim letters(result.0.bytes) + letters(result.1.bytes) == letters(line.bytes)
+
   if line.cut_last(' ') is (start, some(word)) { return (start, word) }
   (line[..line.size - 1], line[line.size - 1..])
 }

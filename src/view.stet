@@ -77,6 +77,15 @@ fn answer_character(edit state: App, event: Event) -> Bool {
 
 // While t asks for a text, it takes every key but Ctrl-C. Returns false to pass a key on.
 fn answer_text(edit state: App, event: Event) -> Bool {
+  claim result == ((old state).draft is not none and event is not :key(:char('c'), :ctrl))
+
+  // No key picks, locks, keeps, saves or quits.
+  claim identical(state.breeder, (old state).breeder)
+  claim state.saved == (old state).saved
+    and state.has_unsaved_picks == (old state).has_unsaved_picks
+  claim never uses files
+  claim never uses ui.quit
+
   edit draft = state.draft else return false
   match event {
     :key(:char('c'), :ctrl) => return false
@@ -155,11 +164,13 @@ fn draft_line(draft: Str) {
 fn choosing(edit state: App) {
   // A pick is only taken while both specimens are shown, with a character in which they differ.
   claim before Breeder.pick(pair, _) {
-    any show_specimen(_, font, shown, height) returned _ {
+    any show_specimen(_, font, shown, width, height) returned _ {
       font == pair.favorite
+        and width >= 20
         and height >= 9
+        and shown.fits(width / 10, (height - 1) / 8)
         and shown.tells_apart(pair.favorite, pair.challenger)
-        and show_specimen(font: pair.challenger, sheet: shown, rows: height) called
+        and show_specimen(font: pair.challenger, sheet: shown, columns: width, rows: height) called
     }
   }
 
@@ -175,8 +186,8 @@ fn choosing(edit state: App) {
     height = if lists_kept { (rows - 1) / 2 } else { rows / 2 }
     (cells, line_count) = text_area(columns, height)
     (sheet, is_overflow_next) = current_sheet(state, cells, line_count)
-    show_specimen("A  your favorite", a, sheet, height)
-    show_specimen("B  a variation", b, sheet, height)
+    show_specimen("A  your favorite", a, sheet, columns, height)
+    show_specimen("B  a variation", b, sheet, columns, height)
     if lists_kept { kept_line(a.kept) }
     if is_overflow_next and ui.is_pressed(:char(' ')) { state.is_on_overflow = true }
     (picks_a, picks_b) = (ui.is_pressed(:char('a')), ui.is_pressed(:char('b')))
@@ -201,6 +212,10 @@ fn choosing(edit state: App) {
 
 // Returns what A and B show, and whether Space goes on to this page's overflow.
 fn current_sheet(state: App, cells: Int, line_count: Int) -> (Sheet, Bool) {
+  require cells >= 2 and line_count >= 1
+  claim result.0.fits(cells, line_count)
+  claim result.0.tells_apart(state.breeder.favorite, state.breeder.challenger)
+
   a = state.breeder.favorite
   b = state.breeder.challenger
   text = state.text else return (specimen.sample_sheet(state.page, a, b, cells, line_count), false)
@@ -214,12 +229,12 @@ fn current_sheet(state: App, cells: Int, line_count: Int) -> (Sheet, Bool) {
 fn browsing(edit state: App, index: Size) {
   // The preview never shows any alphabet but the one that Enter brings back.
   claim before App.go_back(_, chosen, ancestor) {
-    chosen == index and every show_specimen(_, font, _, _) returned _ { font == ancestor }
+    chosen == index and every show_specimen(_, font, _, _, _) returned _ { font == ancestor }
   }
 
   // Enter is only taken while that preview is laid out, with room for a line of text.
   claim before App.go_back(_, _, ancestor) {
-    any show_specimen(_, font, _, height) returned _ { font == ancestor and height >= 9 }
+    any show_specimen(_, font, _, _, height) returned _ { font == ancestor and height >= 9 }
   }
 
   revived = state.breeder.revived(index)
@@ -233,7 +248,7 @@ fn browsing(edit state: App, index: Size) {
     title = "Generation {index + 1}{caveat(font, history[index].font, state.breeder.locks)}"
     (cells, line_count) = text_area(columns, rows)
     lines = specimen.page(state.text else specimen.sample, state.page, cells, line_count)
-    show_specimen(title, font, Sheet { lines }, rows)
+    show_specimen(title, font, Sheet { lines }, columns, rows)
     is_previewed = true
   })
 
@@ -268,14 +283,27 @@ fn text_area(columns: Size, rows: Size) -> (Int, Int) {
   (columns / cell_width, (rows - 1) / line_rows)
 }
 
-fn show_specimen(title: Str, font: Alphabet, sheet: Sheet, rows: Size) {
+fn show_specimen(title: Str, font: Alphabet, sheet: Sheet, columns: Size, rows: Size) {
   claim before paint_specimen(_, _, set_in, painted) { set_in == font and painted == sheet }
 
-  ui.canvas(height: :fixed(rows), (edit frame) => paint_specimen(edit frame, title, font, sheet))
+  ui.canvas(
+    width: :fixed(columns),
+    height: :fixed(rows),
+    (edit frame) => paint_specimen(edit frame, title, font, sheet),
+  )
 }
 
 fn paint_specimen(edit frame: Frame, title: Str, font: Alphabet, sheet: Sheet) {
   claim before specimen.typeset(_, set_in, _, _, _, _) { set_in == font }
+
+  // Given room, each line is set in its own rows.
+  claim if old frame.columns >= 20 and old frame.rows >= 9 {
+    every i, line in sheet.lines {
+      any specimen.typeset(_, _, text, left, top, _) returned _ {
+        text == line and left == 0 and top == 1 + 8 * i
+      }
+    }
+  }
 
   // Given room, the telltale is drawn, and nothing is drawn over it.
   claim if sheet.telltale is some(telltale) and old frame.columns >= 20 and old frame.rows >= 9 {
@@ -303,7 +331,9 @@ fn put_telltale(edit frame: Frame, font: Alphabet, telltale: Telltale) {
     last specimen.put_glyph(_, drawn, left, top, _) returned _
       and drawn == own
       and 0 <= left <= old frame.columns - 10
-      and 0 <= top <= old frame.rows - 8
+      and left == (old frame.columns / 10 - 1) * 10
+      and top == 1 + 8 * telltale.line
+      and if telltale.line < (old frame.rows - 1) / 8 { top <= old frame.rows - 8 }
   }
 
   claim after specimen.put_glyph returned _ { Frame.put never called }
