@@ -90,11 +90,9 @@ proof fn words_have_the_letters(text: [u8]) {
   claim text.word_list().flat_map(word => letters(word)) == letters(text)
 
   start = text.word_start(0)
-  prove letters(text[..start]) == []
   if start < text.size {
     end = text.word_end(start + 1)
     words_have_the_letters(text[end..])
-    prove text == text[..start] + text[start..end] + text[end..]
   }
 }
 
