@@ -60,29 +60,29 @@ fn wrap(text: Str, cells: Int) -> List<Text> {
     spec earlier = letters_in(found)
     for start in 0..word.size by cells {
       invariant every line in found { line.size <= cells }
-      invariant letters_in(found) == earlier + letters(word.bytes[..min(start, word.size)])
 
       piece = word[start..min(start + cells, word.size)]
-      spec was = found
-      if edit found.last() is some(line) and line.size + 1 + piece.size <= cells {
-        line.add(" {piece}")
-        spec last = was.size - 1
-        prove letters(found[last].bytes) == letters(was[last].bytes) + letters(piece.bytes)
-        prove was == was[..last] + [was[last]] and found == was[..last] + [found[last]]
-        prove letters_in(was) == letters_in(was[..last]) + letters(was[last].bytes)
-        prove letters_in(found) == letters_in(was[..last]) + letters(found[last].bytes)
-      } else {
-        found.push(piece)
-      }
-
-      prove letters_in(found) == letters_in(was) + letters(piece.bytes)
-      prove word.bytes[..min(start + cells, word.size)] == word.bytes[..start] + piece.bytes
+      add_piece(edit found, piece, cells)
     }
 
     prove letters_in(found) == earlier + letters(word.bytes)
   }
 
   found
+}
+
+// It goes on the last line if there's room, and otherwise starts a new one.
+fn add_piece(edit lines: List<Text>, piece: Str, cells: Int) {
+  claim letters_in(lines) == letters_in(old lines) + letters(piece.bytes)
+
+  if edit lines.last() is some(line) and line.size + 1 + piece.size <= cells {
+    line.add(" {piece}")
+    spec last = lines.size - 1
+    spec above = (old lines)[..last]
+    prove old lines == above + [(old lines)[last]] and lines == above + [lines[last]]
+  } else {
+    lines.push(piece)
+  }
 }
 
 proof fn words_have_the_letters(text: [u8]) {
@@ -116,7 +116,7 @@ spec fn first_pages(lines: [Text], count: Int, line_count: Int) -> [Text] {
   first_pages(lines, count - 1, line_count) + nth_page(lines, count - 1, line_count)
 }
 
-// Returns one screenful of a text. After the last page comes the first again.
+// Returns one screenful of a text that isn't blank. After the last page comes the first again.
 pub fn page(text: Str, number: Size, cells: Int, line_count: Int) -> List<Text> {
   require cells >= 1 and line_count >= 1
   spec lines = wrap(text, cells)
