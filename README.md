@@ -26,7 +26,8 @@ Run it in a terminal of 80 by 24. A larger one shows more text.
 | `k` | Asks for a letter or a digit, and keeps it at A's pixels, or releases it if it's kept. Esc cancels. |
 | `h` | Opens the history. Choose an ancestor with the arrows, and press Enter to go back to it. Enter is ignored in a terminal under 20 by 16, which has no room for the preview. |
 | `w` | Makes the changes wild again. |
-| Space | Shows more sample text. The character that changed most is always at the right. |
+| `t` | Asks for your own sample text. Enter sets it, and Esc cancels. |
+| Space | Shows more sample text. The built-in sample always has the character that changed most at its right. |
 | `s` | Saves A in the working folder as `alphabet-1.txt`, or under the next free number. |
 | `q` | Quits. It asks first if A is unsaved, or if an alphabet that you've picked with `b` since your last save is. |
 | Ctrl-C | Quits without asking, even if something is unsaved. |
@@ -42,6 +43,16 @@ they stay upright.
 **Any two of an alphabet's 36 characters differ by at least three pixels,** however far one is moved
 sideways. Exactly three is enough. An alphabet that breaks this rule never appears as A, as B or in
 the history, so it can't be saved either.
+
+## Your own text
+
+Press `t`, and type up to 40 lowercase letters, digits and spaces. Backspace removes the last. Your
+text replaces the sample in A, B and the history's previews until you change it, and an empty one
+brings the sample back. It isn't saved.
+
+It gets the specimen's whole width, so eight letters fit in 80 columns. But if A and B draw a whole
+page of it alike, the "changed" character comes back, so that you can still see a difference. It takes
+a free cell at the right. If the page is full, the last word or letter moves to an extra page.
 
 ## Keeping characters
 
@@ -102,8 +113,15 @@ none can skip these checks, and that no other check turns an alphabet away.
   give that very alphabet back. Reading them from the text is only tested.
 - The block characters that are drawn are the alphabet's own pixels.
 - A pick is only taken after both specimens have been laid out, with a character in which they
-  differ. If a specimen's area is at least 20 by 9, that character is drawn whole inside it, and
-  nothing else in the specimen covers it.
+  differ, either in the text or as the "changed" one. The layout fits the specimen's area, which is at
+  least 20 by 9, and all of it is drawn. The changed character has a cell of its own, and nothing is
+  drawn over it.
+- A text's pages, extra ones included, hold exactly its letters and digits, in order. A page of yours
+  only gets the changed character if A and B draw it alike, and is only split if it's also full. That
+  Space goes through those pages in turn is only tested.
+- The code that takes your text takes every key but Ctrl-C, and never picks, locks, keeps, saves or
+  quits. It leaves A, B, the history and the limit on change alone. That a key it takes goes no further
+  is only tested.
 - Enter only goes back after that alphabet's preview has been laid out, in at least 9 rows.
 - Picking an unsaved B is remembered until a save succeeds, and nothing else makes the program forget
   it. While it's remembered, or A is unsaved, `q` opens its question and doesn't quit. Otherwise it
@@ -126,7 +144,9 @@ none can skip these checks, and that no other check turns an alphabet away.
 - Keys stay quick when locks leave few alphabets legible, and however many characters are kept.
 - Each key does its own job, A is the upper specimen, the preview appears, and kept characters are
   listed.
-- The sample text's pages show every character.
+- The built-in sample's pages show every character.
+- Which keys make up your text, that the top line shows them, where its lines break, and that it
+  appears in A, B and the previews.
 - A saved file's header names its traits and kept characters, and a save takes the next free name,
   even if two are made at once.
 - A saved file opens again with the same traits, pixels and kept characters. One that isn't in the
