@@ -79,19 +79,19 @@ If the file can't be opened, the toy exits with code 1, and names it and its fir
 
 **Checked on every alphabet before it's offered.** One that passes is *legible*. It's proved that
 none can skip these checks, and that no other check turns an alphabet away.
-- No two characters are identical, or under three pixels apart. The count is proved to be that of
-  their own pixels.
+- No two characters are identical, or under three pixels apart. It's proved that the differing
+  pixels are counted correctly.
 - Every character has ink on the baseline. g, j, p, q and y go below it, and no others do.
 - Every character fits the same cell. It's proved that fitting a drawing neither crops it nor adds to
   it, and only refuses one that's empty or too large.
 - Bowls and gaps stay open in the characters that the traits draw. Counting them is only tested.
 
 **Proved**
-- A locked trait keeps its setting in both specimens until you unlock it, even if you go back.
-- Locking or unlocking changes that one lock, and leaves A alone. Nothing else changes a lock. One is
-  only refused if it would leave no legible variation.
-- A kept character keeps its pixels in both specimens and in previews until you release it, even if
-  you go back.
+- A locked trait keeps its setting in A and B until you unlock it, even if you go back. A lock doesn't
+  hold pixels, so a crowded character may still be narrowed, left upright or lose its serifs.
+- Locking or unlocking changes that one lock, and leaves A alone. Nothing else changes a lock. A lock
+  is only refused if it would leave no legible variation.
+- A kept character keeps its pixels in A and B until you release it, even if you go back.
 - Keeping leaves A's pixels alone, and releasing leaves its traits alone. Either is only refused if it
   would leave no legible variation, or a release would make A illegible. Then A and B stay as they
   were.
@@ -105,34 +105,37 @@ none can skip these checks, and that no other check turns an alphabet away.
   changed.
 - Going back restores the ancestor's limit, and its very pixels. If a lock or a kept character is in
   the way, you get the nearest legible alphabet that they allow. It's only refused if there's none, or
-  nothing would be left to vary. The preview shows no alphabet but that one.
+  nothing would be left to vary.
+- Enter only goes back to the alphabet in the preview, and only if the preview is tall enough for a
+  line of text.
 - A save writes a header and then exactly A's 36 grids, and only counts if the write succeeded. The
   program can only read a file or create a new one, so an opened file is never changed.
-- Once a file's traits, `kept` line and grids have been read, the alphabet has exactly those traits and
-  pixels, and keeps just the characters that are listed or edited. Those three parts of any alphabet
-  give that very alphabet back. Reading them from the text is only tested.
+- An opened alphabet has exactly the traits and grids that were read from its file, and keeps just the
+  characters that are listed or edited. Reading them from the file's text is only tested.
 - The block characters that are drawn are the alphabet's own pixels.
-- A pick is only taken after both specimens have been laid out, with a character in which they
-  differ, either in the text or as the "changed" one. The layout fits the specimen's area, which is at
-  least 20 by 9, and all of it is drawn. The changed character has a cell of its own, and nothing is
-  drawn over it.
-- A text's pages, extra ones included, hold exactly its letters and digits, in order. A page of yours
-  only gets the changed character if A and B draw it alike, and is only split if it's also full. That
-  Space goes through those pages in turn is only tested.
-- The code that takes your text takes every key but Ctrl-C, and never picks, locks, keeps, saves or
-  quits. It leaves A, B, the history and the limit on change alone. That a key it takes goes no further
+- You can only pick while A and B both show a character in which they differ, either in the text or as
+  the "changed" one. No character is cropped, and the changed one has a cell to itself.
+- Breaking a text into pages loses no letter or digit, adds none, and keeps their order. A page of
+  yours only gets the changed character if A and B draw it alike, and only spills onto an extra page if
+  it's also full. That the pages are made from all that you typed, and that Space shows each in turn,
   is only tested.
-- Enter only goes back after that alphabet's preview has been laid out, in at least 9 rows.
-- Picking an unsaved B is remembered until a save succeeds, and nothing else makes the program forget
-  it. While it's remembered, or A is unsaved, `q` opens its question and doesn't quit. Otherwise it
-  quits at once.
+- While `t` is asking, it takes every key but Ctrl-C, and none of them picks, locks, keeps, saves or
+  quits. A, B, the history and the limit on change stay as they were. That it goes on asking until
+  Enter or Esc is only tested.
+- `q` opens its question if A is unsaved, or if you've picked an unsaved B since your last successful
+  save. Otherwise it quits at once. That the question waits for your answer is only tested. The
+  starting alphabet counts as saved, and keeping a character doesn't make A unsaved.
 
 **Where the proofs stop**
 - The screen's proofs end at the calls that hand text to the terminal library. That each specimen
   gets its area and is painted there, and that the text shows, is only tested, by reading pixels back
   from screens of several sizes.
+- It's only tested that the library hands each key to the right code, and to no other. The rule about
+  typing a text relies on that.
+- A preview is only proved to be the right alphabet at the moment that Enter goes back to it. What it
+  shows while you browse, kept characters included, is only tested.
 - The file's proofs end at the call that creates it.
-- They don't rule out a panic elsewhere, as in drawing a letter or handling a key.
+- The proofs don't rule out a panic elsewhere, as in drawing a letter or handling a key.
 
 **Only tested**
 - How the strokes are drawn, and that each trait changes them.
