@@ -622,6 +622,23 @@ test "an alphabet counts as saved by its settings and its pixels, and not by wha
   expect player.session.has_quit() == has_quit
 }
 
+test "q asks about a mixture that going back or releasing made, until the next save" {
+  var player = Player.new()
+  _ = player.press(each("bskmh\r", "bs3h\r", "kmbskm"))
+  expect player.press("h\rq").contains(picks_question) and not player.session.has_quit()
+  _ = player.press(escape)
+  _ = player.press("sq")
+  expect player.session.has_quit()
+}
+
+test "q doesn't ask about an earlier generation that going back or releasing only visited" {
+  var player = Player.new()
+  _ = player.press(each("bbsh\r", "bh\rkmh\rskm"))
+  expect player.state.has_unsaved_favorite()
+  _ = player.press("h\rq")
+  expect player.session.has_quit()
+}
+
 test "an opened file is generation 1, with a limit of 3 notches that falls as usual" {
   var player = Player.open(plain_file().replace("\n", each("\n", "\r\n")))
   screen = player.press("")
