@@ -1,13 +1,13 @@
 // The state of the interface. The rules of breeding are in breeder.stet.
 import ./alphabet { Alphabet, Flaw }
-import ./breeder { Breeder }
+import ./breeder { Breeder, Generation }
 import ./genome { Trait }
 import ./grids
 import ./skeleton { characters }
 import ./taste { Choice }
 
 pub type App {
-  pub breeder: Breeder,
+  pub readonly breeder: Breeder,
   // Her own sample text, if it has replaced the built-in one.
   pub readonly text: Text? = none,
   // What she has typed so far, while t is asking for a text.
@@ -29,9 +29,20 @@ pub type App {
   // A message about the last key, which stays until the next one.
   pub notice: Text = "",
 }
-  // Going back, or anything else, never makes it forget a pick or a save.
-  claim every method except [pick, save] { @has_unsaved_picks == old @has_unsaved_picks }
+  // However A becomes an alphabet that she has never had, it counts as a pick. Apart from picking B
+  // nothing else does, and only a save makes it forget one.
+  claim every method except [pick, save] {
+    @has_unsaved_picks
+      == (old @has_unsaved_picks or is_new(@breeder.favorite, (old @breeder).history, @saved))
+  }
   claim every method except [save] { @saved == old @saved }
+
+// No generation has both its settings and its pixels, and nor has any save.
+spec fn is_new(font: Alphabet, history: [Generation], saved: [Frozen<Alphabet>]) -> Bool {
+  (every other in history {
+    other.font.genome != font.genome or other.font.glyphs != font.glyphs
+  }) and every other in saved { other.genome != font.genome or other.glyphs != font.glyphs }
+}
 
 pub fn App.new(seed: u64) -> App { App.of(Breeder.new(seed)) }
 
@@ -51,6 +62,8 @@ pub fn App.pick(edit self, choice: Choice) {
   @is_on_overflow = false
   if choice is :challenger and @has_unsaved_favorite() { @has_unsaved_picks = true }
 }
+
+pub fn App.go_wild(edit self) { @breeder.go_wild() }
 
 pub fn App.toggle_lock(edit self, which: Trait) {
   claim every other: Trait {
@@ -123,6 +136,8 @@ pub fn App.turn_page(edit self) {
 
 // Starts at the favorite's parent, if it has one.
 pub fn App.open_history(edit self) { @browsing = max(@breeder.history.size - 2, 0) }
+
+pub fn App.revived(edit self, index: Size) -> Alphabet? { @breeder.revived(index) }
 
 pub fn App.go_back(edit self, index: Size, take revived: Alphabet) {
   proved require @breeder.is_revival(index, revived)

@@ -201,7 +201,7 @@ fn choosing(edit state: App) {
   trait_row("B", b.genome, a.genome)
   if ui.is_pressed(:char('k')) { state.is_asking_character = true }
   if ui.is_pressed(:char('t')) { state.draft = "" }
-  if ui.is_pressed(:char('w')) { state.breeder.go_wild() }
+  if ui.is_pressed(:char('w')) { state.go_wild() }
   if ui.is_pressed(:char('h')) { state.open_history() }
   if ui.is_pressed(:char('s')) { state.save() }
   ui.label(
@@ -237,7 +237,7 @@ fn browsing(edit state: App, index: Size) {
     any show_specimen(_, font, _, _, height) returned _ { font == ancestor and height >= 9 }
   }
 
-  revived = state.breeder.revived(index)
+  revived = state.revived(index)
   history = state.breeder.history
   var is_previewed = false, preview_rows = 0
   ui.with_size((columns, rows) => {

@@ -302,7 +302,7 @@ test "an ancestor comes back with its locks, its characters apart, and as the pr
   preview = player.press("b23h")
   expect player.favorite_settings() == "medium square black feet normal thick medium leaning book"
   expect preview.contains("Generation 1, adjusted to your locks")
-  previewed = player.state.breeder.revived(0) else panic("it can't come back")
+  previewed = player.state.revived(0) else panic("it can't come back")
 
   expect first_word(player.press("\rs")) == first_word(preview)
   expect saved_text() == grids.text(previewed)
@@ -637,6 +637,39 @@ test "q doesn't ask about an earlier generation that going back or releasing onl
   expect player.state.has_unsaved_favorite()
   _ = player.press("h\rq")
   expect player.session.has_quit()
+}
+
+fn is_among(font: Alphabet, fonts: [Alphabet]) -> Bool {
+  fonts.any(other => other.genome == font.genome and other.glyphs == font.glyphs)
+}
+
+test "in a long session of mixing, q asks exactly when a pick or a new mixture is in no file" {
+  set_time_limit(120s)
+  keys = ["b", "s", "km", "km", "3", "h\r", "h\r", "h{up}\r"]
+  seed = u64(each(0..6))
+  var player = Player.new(seed), rng = random.new(seed), made = List<Alphabet>()
+  var favorites: List<Alphabet> = [Alphabet.grow(genome.plain)], safe = copy favorites
+  for _ in 0..50 {
+    key = keys[rng.below(keys.size)]
+    _ = player.press(key)
+    a = player.state.breeder.favorite
+    if key == "b" or not is_among(a, favorites) { made.push(a) }
+    favorites.push(a)
+    if key == "s" {
+      safe.push(reader.parse(Fs.files["alphabet-{Fs.files.size}.txt"]))
+      made.clear()
+    }
+
+    var quitter = copy player
+    screen = quitter.press("q")
+    if not is_among(a, safe) {
+      expect screen.contains(favorite_question) and not quitter.session.has_quit()
+    } else if made.any(font => not is_among(font, safe)) {
+      expect screen.contains(picks_question) and not quitter.session.has_quit()
+    } else {
+      expect quitter.session.has_quit()
+    }
+  }
 }
 
 test "an opened file is generation 1, with a limit of 3 notches that falls as usual" {
