@@ -17,7 +17,8 @@
 5. Changes get finer as my taste settles.
 6. I never lose an alphabet that I picked by going back, or one that I saved by saving again.
 7. A is my favorite so far, and B is a variation of it.
-8. `q` never drops an unsaved alphabet that I've picked since my last save without asking me first.
+8. `q` never drops an unsaved alphabet that I've picked or newly mixed since my last save without
+   asking me first.
 9. A bold italic alphabet keeps every rule that the others do: the cell, the baseline, open bowls,
    and three pixels between any two characters. The bowls and gaps that I draw are my business.
 10. Enter only brings back an alphabet whose preview is on the screen.
@@ -69,6 +70,8 @@
 - Otherwise, if an alphabet that I've picked with `b` since my last save (or since the start) is
   unsaved, `q` asks "Your latest picks aren't saved", and there `s` does nothing. In either question,
   `q` quits anyway and Esc stays. Straight after a save that succeeded, `q` quits at once.
+- If going back or releasing makes an alphabet that matches no earlier generation in both settings and
+  pixels, it's newly mixed, and `q` treats it as one that I picked with `b`.
 - An alphabet is unsaved unless both its settings and its pixels match the starting alphabet, or one
   saved in this session. Which characters are kept doesn't count. A save that failed isn't a save.
 - An opened file is the starting alphabet and generation 1, with no locks and a limit of 3 notches.

@@ -29,7 +29,7 @@ Run it in a terminal of 80 by 24. A larger one shows more text.
 | `t` | Asks for your own sample text. Enter sets it, and Esc cancels. |
 | Space | Shows more sample text. The built-in sample always has the character that changed most at its right. |
 | `s` | Saves A in the working folder as `alphabet-1.txt`, or under the next free number. |
-| `q` | Quits. It asks first if A is unsaved, or if an alphabet that you've picked with `b` since your last save is. |
+| `q` | Quits. It asks first if A is unsaved, or if an alphabet that you've picked with `b` or newly mixed since your last save is. |
 | Ctrl-C | Quits without asking, even if something is unsaved. |
 
 The traits are height (of short letters), roundness, weight (of stems), serifs, width, bars (the
@@ -63,6 +63,9 @@ that would leave nothing to vary is refused.
 When you go back, your present locks and kept characters win. Any other character of the ancestor
 that its own traits don't draw is kept again. If that leaves nothing legible, or nothing to vary, the
 history says "This generation can't come back".
+
+Going back or releasing can make an alphabet that matches no earlier generation in both settings and
+pixels. That one is *newly mixed*, and `q` treats it as one that you picked with `b`.
 
 ## Opening a saved alphabet
 
@@ -122,9 +125,9 @@ none can skip these checks, and that no other check turns an alphabet away.
 - While `t` is asking, it takes every key but Ctrl-C, and none of them picks, locks, keeps, saves or
   quits. A, B, the history and the limit on change stay as they were. That it goes on asking until
   Enter or Esc is only tested.
-- `q` opens its question if A is unsaved, or if you've picked an unsaved B since your last successful
-  save. Otherwise it quits at once. That the question waits for your answer is only tested. The
-  starting alphabet counts as saved, and keeping a character doesn't make A unsaved.
+- `q` opens its question if A is unsaved, or if you've picked an unsaved B or newly mixed an alphabet
+  since your last successful save. Otherwise it quits at once. That the question waits for your answer
+  is only tested. The starting alphabet counts as saved, and keeping a character doesn't make A unsaved.
 
 **Where the proofs stop**
 - The screen's proofs end at the calls that hand text to the terminal library. That each specimen

@@ -23,7 +23,7 @@ pub type App {
   pub is_asking_character: Bool = false,
   // The starting alphabet, which isn't work to lose, and then each one that she has saved.
   pub readonly saved: List<Frozen<Alphabet>>,
-  // Whether she has picked an unsaved B since her last save.
+  // Whether she has picked an unsaved B, or made a new mixture, since her last save.
   pub readonly has_unsaved_picks: Bool = false,
   pub is_confirming_quit: Bool = false,
   // A message about the last key, which stays until the next one.
@@ -107,6 +107,7 @@ pub fn App.toggle_kept(edit self, index: Size) {
     return
   }
 
+  generations = @breeder.history.size
   @breeder.release(index) catch e {
     @notice = match e {
       Flaw(flaw) => "Not released: {flaw.message()}."
@@ -116,6 +117,7 @@ pub fn App.toggle_kept(edit self, index: Size) {
     return
   }
 
+  if @is_new_mixture(generations) { @has_unsaved_picks = true }
   @notice = "Released {char}."
 }
 
@@ -144,9 +146,17 @@ pub fn App.go_back(edit self, index: Size, take revived: Alphabet) {
   claim @breeder.favorite == revived
   claim @breeder.taste == (old @breeder).history[index].taste
 
+  generations = @breeder.history.size
   @breeder.go_back(index, revived)
+  if @is_new_mixture(generations) { @has_unsaved_picks = true }
   @browsing = none
   @notice = "Went back to generation {index + 1}."
+}
+
+// Whether A is unsaved, and matches none of the generations that there were before it was made.
+fn App.is_new_mixture(self, generations: Size) -> Bool {
+  @has_unsaved_favorite()
+    and not @breeder.history[..generations].any(earlier => earlier.font.matches(@breeder.favorite))
 }
 
 pub fn App.save(edit self) {
