@@ -38,6 +38,9 @@ pub fn with_ink(file: Str, char: Char, pixels: [(Int, Int)]) -> Text {
   with_grid(file, char, rows)
 }
 
+// Whether row 12 or 13 of a grid has a blank with ink on both sides.
+pub fn has_gap(rows: [Text]) -> Bool { rows[11..13].any(row => row.trim_chars(".").contains(".")) }
+
 // The plain file, with a second bowl in its g.
 pub fn two_bowl_file() -> Text { with_ink(plain_file(), 'g', [(14, 2), (15, 2)]) }
 

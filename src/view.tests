@@ -3,7 +3,9 @@ import crc
 import random
 import system { FakeDisk }
 import ./grids
-import ./helpers { close_pairs, grid_in, kept_from, o_as_c_file, plain_file, two_bowl_file }
+import ./helpers {
+  close_pairs, grid_in, has_gap, kept_from, o_as_c_file, plain_file, two_bowl_file, with_grid,
+}
 import ./reader
 import ./typeface
 
@@ -320,6 +322,23 @@ test "an alphabet whose closest pair is exactly three pixels apart is saved with
   _ = player.press(keys)
   expect player.favorite_settings() == settings
   expect crc.crc32(0, saved_text()) == checksum and close_pairs(saved_text()) == []
+}
+
+test "a black k with slab serifs has its gap, and an older file's solid one opens as kept" {
+  var player = Player.new(seed: 2)
+  _ = player.press("bs")
+  expect player.favorite_settings() == "medium soft black slab wide thin long upright book"
+  expect has_gap(grid_in(saved_text(), 'k'))
+
+  // The checksum is that of the file that older versions saved for these keys.
+  var solid = grid_in(saved_text(), 'k')
+  solid[12] = "#########."
+  older = with_grid(saved_text(), 'k', solid)
+  expect crc.crc32(0, older) == 0x9cecdf26
+
+  var reopened = Player.open(older)
+  screen = reopened.press("tkick\r")
+  expect screen.contains("\nkept: k\n") and cell_at(screen, 0, row_under(screen, "─ A")) == solid
 }
 
 test "q asks first if the favorite isn't saved" {
