@@ -44,6 +44,12 @@ pub type Alphabet {
       any row in baseline_row + 1..cell_height { @glyphs[i].rows[row].has(true) }
     }
   }
+  // A letter that stands on legs has a gap between them, unless it's kept.
+  claim every i in 0..@glyphs.size {
+    if characters[i] is 'h' | 'k' | 'm' | 'n' | 'x' and @kept.glyphs[i] is none {
+      anatomy.has_gap_between_legs(@glyphs[i])
+    }
+  }
 
 spec fn are_apart(a: Glyph, b: Glyph) -> Bool {
   claim if result { a != b } by {

@@ -177,6 +177,17 @@ proof fn bits_are_pixels(x: u16, y: u16, a: Glyph, b: Glyph, shift: Int, row: In
   prove every column in -18..27 { has_bit(x, column) == a.is_inked(column, row) }
 }
 
+// Row 12 or 13, counting from 1, has a blank with ink on both sides of it.
+pub spec fn has_gap_between_legs(drawn: Glyph) -> Bool {
+  any row in 11..13 {
+    any gap in 0..9 {
+      not drawn.is_inked(gap, row)
+        and (any left in 0..gap { drawn.is_inked(left, row) })
+        and any right in gap + 1..9 { drawn.is_inked(right, row) }
+    }
+  }
+}
+
 // Heavy strokes can fill a counter or run together, and serifs can close a gap that should be open.
 pub fn is_clogged(char: Char, drawn: Glyph) -> Bool {
   (fewest, most) = allowed_counters(char)

@@ -21,6 +21,9 @@ pub fn draw(genome: Genome, char: Char) -> Glyph? {
   }
 
   claim if result is some(drawn) { not anatomy.is_clogged(char, drawn) }
+  claim if result is some(drawn) and char is 'h' | 'k' | 'm' | 'n' | 'x' {
+    anatomy.has_gap_between_legs(drawn)
+  }
 
   // It only gives up if every one of those drawings is too large or clogged.
   claim every serifs in Serifs.all[..genome.get(:serifs) + 1] {

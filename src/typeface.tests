@@ -1,4 +1,5 @@
-import ./genome { Trait, plain }
+import ./genome { Locks, Trait, plain }
+import ./helpers { has_gap }
 
 // Returns the rows of a character that have ink, with spaces between them.
 fn picture(traits: Genome, char: Char) -> Text {
@@ -42,4 +43,13 @@ test "a slant doesn't tear a thin diagonal" {
 
 test "there's no room for an e with thick bars at the lowest height" {
   expect draw(plain.changed(:height, 0).changed(:bars, 1), 'e') is none
+}
+
+// This tries illegible traits too, since kept characters can put them on offer.
+test "under any traits, a letter that stands on legs has a gap, and none is given up for that" {
+  set_time_limit(120s)
+  (char, count) = each(('h', 28_800), ('k', 29_952), ('m', 28_800), ('n', 28_800), ('x', 31_104))
+  drawings = plain.variations(Locks {}).filter_map(traits => draw(traits, char))
+  expect drawings.size == count
+  expect drawings.count(drawn => not has_gap(drawn.grid())) == 0
 }
