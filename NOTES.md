@@ -27,6 +27,7 @@
 13. A file that I open is never changed or repaired.
 14. No key that I type into the text ever picks, locks, keeps, saves or quits, apart from Ctrl-C.
 15. Paging shows every letter and digit of my text, in order, in each alphabet's own pixels.
+16. In every alphabet on offer, a k that the traits draw has a gap between its stem and its leg.
 
 ## Other rules
 - A variation is at most 7 notches from the favorite at first. That falls by one for every two picks
@@ -38,6 +39,7 @@
 - Unlocking keeps B, unless it's beyond the limit on change. Then B is chosen again.
 - A lock holds a trait's setting, and not its pixels. A crowded character, such as a bold m, may be
   condensed, thinned, left upright or have its serifs trimmed.
+- k's gap is a blank in row 12 or 13. A black k goes without the foot on its stem, which would fill it.
 - A heavy m and w stay upright in a leaning or an italic alphabet, while the other characters slant.
 - After `k`, keys other than a lowercase letter, a digit, Esc and Ctrl-C leave the question open.
 - Keeping a character isn't a new generation. B takes it too, and is chosen again if it's then
@@ -79,5 +81,7 @@
 - A file has to be in the saved form, apart from Windows line ends and missing or extra line ends at
   the end. So a `kept` line lists at least one character, each once, in the grids' order. Only a
   file's first fault is reported.
+- An older file's solid k opens as a kept character, like any edited grid. So that file is refused if
+  the other 35 are kept too.
 - `--open` follows links, except one named `alphabet-*.txt` in the working folder. That's refused,
   with an extra line about the program's limits. The file opens by its own path.

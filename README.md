@@ -38,7 +38,7 @@ a, i, m, y and 0). A saved file lists them and any kept characters, and then has
 `#` and `.` for each character.
 
 Italic comes in light and bold, but not in black. In bold italic, m and w have no room to slant, so
-they stay upright.
+they stay upright. A black k has no foot on its stem, since that would run into its leg.
 
 **Any two of an alphabet's 36 characters differ by at least three pixels,** however far one is moved
 sideways. Exactly three is enough. An alphabet that breaks this rule never appears as A, as B or in
@@ -72,7 +72,8 @@ pixels. That one is *newly mixed*, and `q` treats it as one that you picked with
 `--open FILE` starts from that file's traits, kept characters and grids, with no locks and a limit of
 3 notches. You may edit the grids first. A character that differs from what the traits draw is kept,
 just where you drew it. Each grid needs 16 rows of 10 pixels with the last column blank, ink in row
-13, and ink below that exactly if it's g, j, p, q or y. The three-pixel rule applies too.
+13, and ink below that exactly if it's g, j, p, q or y. The three-pixel rule applies too. An older
+file's k may have no gap between its stem and its leg, and then it's kept like any edited grid.
 
 If the file can't be opened, the toy exits with code 1, and names it and its first fault:
 
@@ -87,7 +88,10 @@ none can skip these checks, and that no other check turns an alphabet away.
 - Every character has ink on the baseline. g, j, p, q and y go below it, and no others do.
 - Every character fits the same cell. It's proved that fitting a drawing neither crops it nor adds to
   it, and only refuses one that's empty or too large.
-- Bowls and gaps stay open in the characters that the traits draw. Counting them is only tested.
+- An h, k, m, n or x that the traits draw has a gap between its legs: a blank in row 12 or 13, with ink
+  on both sides. It's proved that the check finds exactly that.
+- In the characters that the traits draw, bowls stay open, no other blank is shut in, and stacked bars,
+  such as e's, stay apart. Counting them is only tested.
 
 **Proved**
 - A locked trait keeps its setting in A and B until you unlock it, even if you go back. A lock doesn't

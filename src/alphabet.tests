@@ -124,7 +124,7 @@ test "all that are offered keep any two characters apart, and none of those is l
   }
 
   // These should only change when the drawings or the rules are meant to.
-  expect others == Tally { count: 12_265, checksum: 0x4b1de14f }
+  expect others == Tally { count: 12_265, checksum: 0x8ec7afc1 }
   expect bold_italic == Tally { count: 2_052, checksum: 0x620de026 }
   expect illegible == 0
 }

@@ -1,5 +1,5 @@
 // Measures the features by which a reader knows a character.
-import ./glyph { Glyph, cell_height, ink_width }
+import ./glyph { Glyph, baseline_row, cell_height, ink_width }
 
 const sides = [(1, 0), (-1, 0), (0, 1), (0, -1)]
 
@@ -188,11 +188,28 @@ pub spec fn has_gap_between_legs(drawn: Glyph) -> Bool {
   }
 }
 
+// Legs that run together needn't enclose anything, so counting counters doesn't find them.
+fn has_solid_base(drawn: Glyph) -> Bool {
+  claim result != has_gap_between_legs(drawn)
+
+  not has_gap(drawn.rows[baseline_row - 1]) and not has_gap(drawn.rows[baseline_row])
+}
+
+fn has_gap(pixels: [Bool; ink_width]) -> Bool {
+  first = pixels.find(true) else return false
+  last = pixels.find_last_where(is_ink => is_ink) else return false
+  pixels[first..last].has(false)
+}
+
 // Heavy strokes can fill a counter or run together, and serifs can close a gap that should be open.
 pub fn is_clogged(char: Char, drawn: Glyph) -> Bool {
   (fewest, most) = allowed_counters(char)
-  not (fewest <= counters(drawn) <= most) or stacked_strokes(drawn) < bars(char)
+  not (fewest <= counters(drawn) <= most)
+    or stacked_strokes(drawn) < bars(char)
+    or (has_legs(char) and has_solid_base(drawn))
 }
+
+fn has_legs(char: Char) -> Bool { char is 'h' | 'k' | 'm' | 'n' | 'x' }
 
 table allowed_counters(char: Char) -> (Int, Int) {
   'a' or 'b' or 'd' or 'e' or 'g' or 'o' or 'p' or 'q' or '6' or '9' => (1, 1)

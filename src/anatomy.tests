@@ -54,3 +54,8 @@ test "a character is clogged by a filled counter, a closed gap or bars that touc
   expect not is_clogged('s', drawing("### #.. ### ..# ###"))
   expect is_clogged('s', drawing("### #.. ### ###"))
 }
+
+test "a k is clogged unless one of its two lowest rows has a gap" {
+  expect not is_clogged('k', drawing(each("#.# ##. ##. #.#", "#.# ##. #.# #..")))
+  expect is_clogged('k', drawing("#.# ##. ##. ###"))
+}

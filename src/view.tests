@@ -316,7 +316,7 @@ test "an ancestor comes back with its locks, its characters apart, and as the pr
 test "an alphabet whose closest pair is exactly three pixels apart is saved with its pixels intact" {
   (keys, settings, checksum) = each(
     ("s", "medium soft light none normal thin medium upright book", 0xbeb852b0),
-    ("bs", "medium soft black slab wide thin long upright book", 0x9cecdf26),
+    ("bs", "medium soft black slab wide thin long upright book", 0x8ca7c2dc),
   )
   var player = Player.new(seed: 2)
   _ = player.press(keys)
