@@ -197,6 +197,29 @@ test "Enter brings back the pixels that the preview showed, and that generation'
   expect player.state.breeder.taste.step() == 7 - index / 4
 }
 
+test "undoing a pick of B brings back the limit that she had settled to, or made wild" {
+  (wild, limit) = each(("", 1), ("w", 7))
+  var player = Player.new()
+  _ = player.press("b{"a".repeat(12)}{wild}bh\r")
+  now = player.state.breeder
+  expect now.history.size == 4 and now.favorite.glyphs == now.history[1].font.glyphs
+  expect now.taste.step() == limit
+}
+
+test "going back restores the limit's progress toward its next fall" {
+  var player = Player.new()
+  for (keys, limit) in [("baaa", 6), ("b", 5), ("h\r", 6), ("b", 5)] {
+    _ = player.press(keys)
+    expect player.state.breeder.taste.step() == limit
+  }
+}
+
+test "Enter on the present generation leaves the limit alone" {
+  var player = Player.new()
+  _ = player.press("aaaah\r")
+  expect player.state.breeder.history.size == 1 and player.state.breeder.taste.step() == 5
+}
+
 test "with no room for the preview, it says so and ignores Enter until there is" {
   var player = Player.new(seed: 7)
   _ = player.press("bbh")
