@@ -63,6 +63,8 @@ pub type Breeder {
       @history == old @history + [Generation { font: Frozen.of(@favorite), taste: @taste }]
     }
   }
+  // The present generation has her present taste, so going back to it loses none of her picks.
+  claim @history[@history.size - 1].taste == @taste
 
 pub type NothingToVary {}
 
@@ -114,6 +116,11 @@ pub fn Breeder.pick(edit self, choice: Choice) {
   claim @favorite == if choice is :favorite { old @favorite } else { old @challenger }
   claim @taste.step() <= (old @taste).step()
   claim @taste == (old @taste).settled(choice)
+
+  // Going straight back after a pick of B leaves the changes exactly as fine as they were.
+  claim if choice is :challenger {
+    @history.size >= 2 and @history[@history.size - 2].taste == old @taste
+  }
 
   @seen.record_pick(@favorite, @challenger)
 

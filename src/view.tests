@@ -7,6 +7,7 @@ import ./helpers {
   close_pairs, grid_in, has_gap, kept_from, o_as_c_file, plain_file, two_bowl_file, with_grid,
 }
 import ./reader
+import ./taste { Taste }
 import ./typeface
 
 with Fs, Disk, FileInfo, FileControl = FakeDisk.new()
@@ -165,6 +166,7 @@ test "it says why the last trait can't be locked" {
 }
 
 const up = "\x1b[A"
+const end = "\x1b[F"
 const escape = "\x1b"
 
 test "the history opens at the parent, and Enter goes back to the selected ancestor" {
@@ -218,6 +220,26 @@ test "Enter on the present generation leaves the limit alone" {
   var player = Player.new()
   _ = player.press("aaaah\r")
   expect player.state.breeder.history.size == 1 and player.state.breeder.taste.step() == 5
+}
+
+test "in a long session, going back restores her taste as it was when she left that generation" {
+  set_time_limit(120s)
+  keys = ["a", "a", "a", "b", "b", "w", "km", "3", "h", "h"]
+  seed = u64(each(0..6))
+  var player = Player.new(seed), rng = random.new(seed), on_leaving = List<Taste>()
+  for _ in 0..50 {
+    key = keys[rng.below(keys.size)]
+    (before, generations) = (player.state.breeder.taste, player.state.breeder.history.size)
+    _ = player.press(key)
+    if key == "h" {
+      steps_back = rng.below(min(generations, 4))
+      index = generations - 1 - steps_back
+      expect player.press("{end}{up.repeat(steps_back)}\r").contains("to generation {index + 1}.")
+      expect player.state.breeder.taste == if steps_back == 0 { before } else { on_leaving[index] }
+    }
+
+    if player.state.breeder.history.size > generations { on_leaving.push(before) }
+  }
 }
 
 test "with no room for the preview, it says so and ignores Enter until there is" {
