@@ -28,6 +28,7 @@
 14. No key that I type into the text ever picks, locks, keeps, saves or quits, apart from Ctrl-C.
 15. Paging shows every letter and digit of my text, in order, in each alphabet's own pixels.
 16. In every alphabet on offer, a k that the traits draw has a gap between its stem and its leg.
+17. Going straight back after a pick of B leaves the changes exactly as fine as they were before it.
 
 ## Other rules
 - A variation is at most 7 notches from the favorite at first. That falls by one for every two picks
@@ -48,12 +49,15 @@
   B is chosen again. If A would be illegible, nothing changes, and the first fault found is named.
 - Kept characters are listed under the specimens, from 24 rows up. In the history, that line takes
   one of the list's four rows.
-- Going back restores the ancestor's pixels and how fine the changes were then, but my present locks
-  and kept characters win. Any other character that the ancestor's own traits don't draw is kept
-  again. It's a new generation, unless both its settings and its pixels are the favorite's.
+- Going back restores the ancestor's pixels, but my present locks and kept characters win. Any other
+  character that the ancestor's own traits don't draw is kept again. It's a new generation, unless
+  both its settings and its pixels are the favorite's.
 - If that would be illegible, the nearest legible settings come back, as the preview shows. If there
   are none, or nothing would be left to vary, "This generation can't come back" replaces the preview,
   and Enter is ignored.
+- Going back restores the limit on change, with its progress toward the next fall, as it stood just
+  before the pick, release or return that took me out of that generation. That's so even if A stays
+  the same. Enter on the present generation leaves both alone.
 - While I'm choosing, `t` asks for a text on the top line, which starts empty and scrolls if it's too
   narrow. It takes up to 40 lowercase letters, digits and spaces, typed or pasted. Backspace removes
   the last, and so does Ctrl-H, which some terminals send for it. Enter sets the text, Esc cancels and

@@ -108,11 +108,13 @@ none can skip these checks, and that no other check turns an alphabet away.
   raises it.
 - B is within that limit whenever the locks and kept characters allow a legible variation that near.
   Otherwise it's as near as any.
-- Each new favorite joins the history with the limit of that moment. No generation is ever removed or
-  changed.
-- Going back restores the ancestor's limit, and its very pixels. If a lock or a kept character is in
-  the way, you get the nearest legible alphabet that they allow. It's only refused if there's none, or
-  nothing would be left to vary.
+- Each new favorite joins the history. No alphabet is ever removed from it or changed.
+- Going back restores the ancestor's very pixels. If a lock or a kept character is in the way, you get
+  the nearest legible alphabet that they allow. It's only refused if there's none, or nothing would be
+  left to vary.
+- Going back restores the limit, with its progress toward the next fall, as it stood just before you
+  left that generation. So going straight back after a pick of B leaves the changes exactly as fine as
+  they were, and Enter on the present generation leaves them alone.
 - Enter only goes back to the alphabet in the preview, and only if the preview is tall enough for a
   line of text.
 - A save writes a header and then exactly A's 36 grids, and only counts if the write succeeded. The

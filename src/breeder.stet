@@ -10,7 +10,7 @@ import ./skeleton { characters }
 import ./taste { Choice, Taste }
 import ./typeface
 
-// A favorite, and how settled her taste was when it became one.
+// A favorite, and how settled her taste was just before she left it, or is now if she hasn't.
 pub data Generation { font: Frozen<Alphabet>, taste: Taste }
 
 pub type Breeder {
@@ -49,16 +49,18 @@ pub type Breeder {
       }
     }
   }
-  // The history ends with the favorite, and nothing is ever removed from it or changed in it.
+  // The history ends with the favorite. No alphabet is ever removed from it or changed in it, and
+  // nor is the taste of a generation that she has left.
   claim @history.size > 0 and @history[@history.size - 1].font.matches(@favorite)
   claim every method {
     @history.size >= (old @history).size
-      and every i in 0..(old @history).size { @history[i] == (old @history)[i] }
+      and (every i in 0..(old @history).size { @history[i].font == (old @history)[i].font })
+      and every i in 0..(old @history).size - 1 { @history[i].taste == (old @history)[i].taste }
   }
   // Each new favorite adds one generation, which has the taste of that moment.
   claim every method {
     if @favorite.matches(old @favorite) {
-      @history == old @history
+      @history.size == (old @history).size
     } else {
       @history == old @history + [Generation { font: Frozen.of(@favorite), taste: @taste }]
     }
@@ -335,7 +337,9 @@ fn Breeder.offer(edit self, take favorite: Alphabet, taste: Taste) {
 
   @challenger =
     surely(search.challenger(favorite, @locks, taste.step(), edit @seen, edit @nursery, edit @rng))
-  if not favorite.matches(@favorite) {
+  if favorite.matches(@favorite) {
+    @history[@history.size - 1].taste = taste
+  } else {
     @history.push(Generation { font: Frozen.of(favorite), taste })
   }
 

@@ -542,7 +542,9 @@ test "in a long session, no key changes or loses what isn't its own" {
       }
     }
 
-    expect now.history.first_items(was.history.size) == was.history
+    var earlier = copy was.history
+    if now.history.size == earlier.size { earlier[earlier.size - 1].taste = now.taste }
+    expect now.history.first_items(earlier.size) == earlier
     if key is not "b" | "\r" { expect now.favorite == was.favorite }
     if key is not "a" | "b" | "w" | "\r" { expect now.taste == was.taste }
     if key != "s" { expect Fs.files == files }
