@@ -935,6 +935,29 @@ test "a preview has no changed character, and so no extra page" {
   }
 }
 
+// Reads back the first generation's preview after these keys.
+fn Player.preview_after(edit self, keys: Str, line_count: Int = 2) -> Text {
+  read_back(@press(keys), "─ Generation 1", Alphabet.grow(genome.plain), line_count)
+}
+
+test "the preview opens at A's and B's place in the sample, and its Space leaves them there" {
+  var player = Player.new()
+  expect player.preview_after("    h") == "sphinx\nof black"
+  expect player.preview_after(" ") == "quartz\njudge my"
+  screen = player.press(each(escape, "h", "\r"))
+  expect read_back(screen, "─ A", player.state.breeder.favorite).starts_with("black  ")
+  expect read_back(screen, "─ B", player.state.breeder.challenger).starts_with("black  ")
+}
+
+test "the preview opens at A's and B's place in her text" {
+  var player = Player.new()
+  _ = player.press("tminimum variable 1il\r")
+  for page in ["minimum\nvariable", "1il", "minimum\nvariable"] {
+    expect player.preview_after(" h") == page
+    _ = player.press(escape)
+  }
+}
+
 const backspace = "\x7f"
 
 test "keys that are typed into the text don't do their usual jobs" {
