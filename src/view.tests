@@ -1089,3 +1089,57 @@ test "with random texts, paging shows every letter in order, and A and B differ 
     expect shown == twice
   }
 }
+
+fn count_letters(page: Str) -> Int { page.char_list().count(char => not char.is_space()) }
+
+// Pages A and B twice through the text from its start, and opens the history on each page. Places
+// in the text are counted from what's on the screen.
+fn Player.expect_previews_to_follow(edit self, text: Str, line_count: Int, preview_lines: Int) {
+  var previews = List<Text>(), holder_of_letter = List<Int>(), browser = copy self
+  while holder_of_letter.size < count_letters(text) {
+    page = browser.preview_after(if previews.is_empty() { "h" } else { " " }, preview_lines)
+    holder_of_letter.grow_by(count_letters(page), previews.size)
+    previews.push(page)
+  }
+
+  a = @state.breeder.favorite
+  var place = 0
+  while place < 2 * holder_of_letter.size {
+    screen = @press("")
+    var picker = copy self
+    _ = picker.press("a")
+
+    holder = holder_of_letter[place % holder_of_letter.size]
+    expect @preview_after("h", preview_lines) == previews[holder]
+    expect @preview_after(" ", preview_lines) == previews[(holder + 1) % previews.size]
+
+    var returner = copy self
+    _ = returner.press("\r")
+    expect returner.state.page == picker.state.page
+    expect returner.state.is_on_overflow == picker.state.is_on_overflow
+    expect @press(escape) == screen
+
+    place += count_letters(read_back(screen, "─ A", a, line_count))
+    if screen.contains(" changed ") { place -= 1 }
+    _ = @press(" ")
+  }
+}
+
+test "from every page of any text, the history opens at the same place and leaves A and B there" {
+  set_time_limit(120s)
+  (columns, rows, line_count, preview_lines) =
+    each((30, 23, 1, 1), (80, 24, 1, 2), (45, 41, 2, 4), (20, 50, 2, 5), (39, 60, 3, 6))
+  seed = u64(columns)
+  var player = Player.new(seed, (columns, rows)), rng = random.new(seed)
+
+  // Kept letters make for extra pages, and locks make the picks quick.
+  _ = player.press("{keeping("abc")}124567")
+  player.expect_previews_to_follow(specimen.sample, line_count, preview_lines)
+  for names in ["abc", "abc ", "abcabcabc  n1", "{all_but_nine}9     "] {
+    keys = names.char_list()
+    var text = "a"
+    for _ in 0..20 + rng.below(20) { text.push_char(keys[rng.below(keys.size)]) }
+    _ = player.press("t{text}\r")
+    player.expect_previews_to_follow(text, line_count, preview_lines)
+  }
+}
