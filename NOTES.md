@@ -69,6 +69,11 @@
   "changed" character appear, in the last cell of the first line that leaves it free. If none does,
   the last line's last word, or the last letter of its only word, moves to an extra page. A pick made
   there returns to the page that it came from.
+- The preview opens on its page that holds the place in the text where A's and B's page begins, even
+  if that's an extra page. If they have no room, it's the page that they'd show at the nearest size
+  that fits. Space pages on from there, in the preview only.
+- Esc from the history leaves A and B on the page they were showing, and Enter leaves them on the page
+  that a pick would.
 - Picks are ignored while the terminal is too small for both specimens (under 20 by 23).
 - Where there's no room for the history's preview (under 20 by 16), it says "Enlarge the terminal to
   see this generation.", as far as that fits, and Enter is ignored. The arrows and Esc still work.

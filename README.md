@@ -24,10 +24,10 @@ Run it in a terminal of 80 by 24. A larger one shows more text.
 | `a`, `b` | Picks that specimen. |
 | `1` to `9` | Locks a trait at A's setting, or unlocks it. |
 | `k` | Asks for a letter or a digit, and keeps it at A's pixels, or releases it if it's kept. Esc cancels. |
-| `h` | Opens the history. Choose an ancestor with the arrows, and press Enter to go back to it. Enter is ignored in a terminal under 20 by 16, which has no room for the preview. |
+| `h` | Opens the history, at the part of the text that A and B show. Choose an ancestor with the arrows, and press Enter to go back to it. Enter is ignored in a terminal under 20 by 16, which has no room for the preview. |
 | `w` | Makes the changes wild again. |
 | `t` | Asks for your own sample text. Enter sets it, and Esc cancels. |
-| Space | Shows more sample text. The built-in sample always has the character that changed most at its right. |
+| Space | Shows more sample text. In A and B, the built-in sample always has the character that changed most at its right. In the history, it only pages the preview. |
 | `s` | Saves A in the working folder as `alphabet-1.txt`, or under the next free number. |
 | `q` | Quits. It asks first if A is unsaved, or if an alphabet that you've picked with `b` or newly mixed since your last save is. |
 | Ctrl-C | Quits without asking, even if something is unsaved. |
@@ -157,6 +157,8 @@ none can skip these checks, and that no other check turns an alphabet away.
 - Each key does its own job, A is the upper specimen, the preview appears, and kept characters are
   listed.
 - The built-in sample's pages show every character.
+- The preview opens on its page that holds the start of A's and B's, and Space pages on from there.
+  Esc leaves A and B on their page, and Enter on the one that a pick would.
 - Which keys make up your text, that the top line shows them, where its lines break, and that it
   appears in A, B and the previews.
 - A saved file's header names its traits and kept characters, and a save takes the next free name,

@@ -4,7 +4,17 @@ import ./breeder { Breeder, Generation }
 import ./genome { Trait }
 import ./grids
 import ./skeleton { characters }
+import ./specimen { Place }
 import ./taste { Choice }
+
+// Where she is in the history.
+pub data Browsing {
+  selected: Size,
+  // Where A's and B's page began. Its number wouldn't do, since a preview's pages hold more text.
+  place: Place,
+  // How far she has paged the preview on from there.
+  pages_turned: Size = 0,
+}
 
 pub type App {
   pub readonly breeder: Breeder,
@@ -12,13 +22,13 @@ pub type App {
   pub readonly text: Text? = none,
   // What she has typed so far, while t is asking for a text.
   pub draft: Text? = none,
-  // Which part of the sample text is showing.
+  // Which part of the sample text A and B show.
   pub readonly page: Size = 0,
   // Whether she has gone on to what the telltale pushed off that page. It's not counted in `page`,
   // since it comes and goes with B, and a pick mustn't turn to another part of the text.
   pub is_on_overflow: Bool = false,
-  // The selected generation, while she's looking through the history.
-  pub browsing: Size? = none,
+  // This is none unless she's looking through the history.
+  pub browsing: Browsing? = none,
   // Whether k is waiting for its character.
   pub is_asking_character: Bool = false,
   // The starting alphabet, which isn't work to lose, and then each one that she has saved.
@@ -137,7 +147,9 @@ pub fn App.turn_page(edit self) {
 }
 
 // Starts at the favorite's parent, if it has one.
-pub fn App.open_history(edit self) { @browsing = max(@breeder.history.size - 2, 0) }
+pub fn App.open_history(edit self, place: Place) {
+  @browsing = Browsing { selected: max(@breeder.history.size - 2, 0), place }
+}
 
 pub fn App.revived(edit self, index: Size) -> Alphabet? { @breeder.revived(index) }
 
@@ -150,6 +162,7 @@ pub fn App.go_back(edit self, index: Size, take revived: Alphabet) {
   @breeder.go_back(index, revived)
   if @is_new_mixture(generations) { @has_unsaved_picks = true }
   @browsing = none
+  @is_on_overflow = false
   @notice = "Went back to generation {index + 1}."
 }
 

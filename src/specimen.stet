@@ -11,8 +11,11 @@ pub const line_rows = cell_height / 2
 pub const sample =
   "glyphs 1il 0o8 sphinx of black quartz judge my vow 01234 56789 5s 2z 6b 9gq rn m uv"
 
+// How many of a text's letters and digits come before some point, however it's broken into lines.
+pub type Place = Size
+
 // What a specimen shows at one time.
-pub data Sheet { lines: List<Text>, telltale: Telltale? = none }
+pub data Sheet { start: Place, lines: List<Text>, telltale: Telltale? = none }
 
 // A character in which A and B differ. It isn't part of the text, and takes this line's last cell.
 pub data Telltale { char: Char, line: Size = 0 }
@@ -43,6 +46,12 @@ spec fn has_difference(lines: [Text], a: Alphabet, b: Alphabet) -> Bool {
 // A text's letters and digits, in order.
 spec fn letters(text: [u8]) -> [u8] { text.filter(byte => byte is 'a'..='z' | '0'..='9') }
 spec fn letters_in(lines: [Text]) -> [u8] { lines.flat_map(line => letters(line.bytes)) }
+
+fn count_letters(lines: [Text]) -> Size {
+  claim result == letters_in(lines).size
+
+  lines.sum(line => line.bytes.count(byte => byte is 'a'..='z' | '0'..='9'))
+}
 
 // Breaks a text into lines. A word is only split if it's longer than a line.
 fn wrap(text: Str, cells: Int) -> List<Text> {
@@ -117,15 +126,27 @@ spec fn first_pages(lines: [Text], count: Int, line_count: Int) -> [Text] {
 }
 
 // Returns one screenful of a text that isn't blank. After the last page comes the first again.
-pub fn page(text: Str, number: Size, cells: Int, line_count: Int) -> List<Text> {
+pub fn page(text: Str, number: Size, cells: Int, line_count: Int) -> Sheet {
   require cells >= 1 and line_count >= 1
   spec lines = wrap(text, cells)
-  claim result == nth_page(lines, number % lines.size.ceil_div(line_count), line_count)
-  claim lines_fit(result, cells, line_count)
+  claim result.lines == nth_page(lines, number % lines.size.ceil_div(line_count), line_count)
+  claim lines_fit(result.lines, cells, line_count) and result.telltale is none
 
   all = wrap(text, cells)
-  start = number % all.size.ceil_div(line_count) * line_count
-  copy all[start..].first_items(line_count)
+  first = number % all.size.ceil_div(line_count) * line_count
+  Sheet { start: count_letters(all[..first]), lines: all[first..].first_items(line_count) }
+}
+
+// Returns the number of the page that holds this place.
+pub fn page_holding(text: Str, place: Place, cells: Int, line_count: Int) -> Size {
+  require cells >= 1 and line_count >= 1
+
+  all = wrap(text, cells)
+  for i in 0..all.size {
+    if place < count_letters(all[..i + 1]) { return i / line_count }
+  }
+
+  panic("that place isn't in the text")
 }
 
 // Lays out a page of the built-in sample, which always has the telltale beside it.
@@ -134,50 +155,57 @@ pub fn sample_sheet(number: Size, a: Alphabet, b: Alphabet, cells: Int, line_cou
   claim result.fits(cells, line_count) and result.telltale is not none
   claim if a.glyphs != b.glyphs { result.tells_apart(a, b) }
 
-  lines = page(sample, number, cells - 1, line_count)
-  Sheet { lines, telltale: Telltale { char: telltale(a, b) } }
+  shown = page(sample, number, cells - 1, line_count)
+  Sheet { ..shown, telltale: Telltale { char: telltale(a, b) } }
 }
 
 // Lays out a page of her own text, which only has the telltale if it would otherwise look the same
 // in both alphabets. If the page is full, that pushes its end to a second sheet, the overflow.
 pub fn own_sheets(
-  lines: [Text],
+  whole: Sheet,
   a: Alphabet,
   b: Alphabet,
   cells: Int,
   line_count: Int,
 ) -> (Sheet, Sheet?) {
   require cells >= 2 and line_count >= 1
-  proved require lines_fit(lines, cells, line_count)
+  proved require lines_fit(whole.lines, cells, line_count)
   spec sheets = if result.1 is some(overflow) { [result.0, overflow] } else { [result.0] }
   claim every sheet in sheets { sheet.fits(cells, line_count) }
   claim if a.glyphs != b.glyphs {
     every sheet in sheets { sheet.tells_apart(a, b) }
   }
 
-  claim sheets.flat_map(sheet => letters_in(sheet.lines)) == letters_in(lines)
+  claim sheets.flat_map(sheet => letters_in(sheet.lines)) == letters_in(whole.lines)
 
   // The text gives up no more room than it has to.
-  spec is_full = lines.size == line_count and every line in lines { line.size == cells }
-  claim (result.0.telltale is none) == has_difference(lines, a, b)
-  claim if has_difference(lines, a, b) or not is_full {
-    result.0.lines == lines and result.1 is none
+  spec is_full = whole.lines.size == line_count and every line in whole.lines { line.size == cells }
+  claim (result.0.telltale is none) == has_difference(whole.lines, a, b)
+  claim if has_difference(whole.lines, a, b) or not is_full {
+    result.0.lines == whole.lines and result.1 is none
   }
 
+  Sheet { start, lines, .. } = whole
   if lines.any(line => line.char_list().any(char => a.glyph(char) != b.glyph(char))) {
-    return (Sheet { lines }, none)
+    return (Sheet { start, lines }, none)
   }
 
   char = telltale(a, b)
   free = lines.find_where(line => line.size < cells) else lines.size
   if free < line_count {
-    return (Sheet { lines, telltale: Telltale { char, line: free } }, none)
+    return (Sheet { start, lines, telltale: Telltale { char, line: free } }, none)
   }
 
   last = lines.size - 1
-  (start, end) = cut_end(lines[last])
-  shortened = Sheet { lines: lines[..last] + [start], telltale: Telltale { char, line: last } }
-  (shortened, Sheet { lines: [end], telltale: Telltale { char } })
+  (rest, end) = cut_end(lines[last])
+  shortened = Sheet {
+    start,
+    lines: lines[..last] + [rest],
+    telltale: Telltale { char, line: last },
+  }
+
+  cut = start + count_letters(shortened.lines)
+  (shortened, Sheet { start: cut, lines: [end], telltale: Telltale { char } })
 }
 
 // Splits off a line's last word, or its last letter if it's all one word.

@@ -2,7 +2,7 @@
 import extra/term_ui as ui
 import extra/tui { Event, Frame, Style }
 import ./alphabet { Alphabet }
-import ./app { App }
+import ./app { App, Browsing }
 import ./breeder { Breeder }
 import ./genome { Genome, Locks, Trait }
 import ./glyph { cell_width }
@@ -52,8 +52,7 @@ pub fn show(edit state: App) {
   })
 
   status_line(state)
-  if state.browsing is some(index) { browsing(edit state, index) } else { choosing(edit state) }
-  if ui.is_pressed(:char(' ')) { state.turn_page() }
+  if state.browsing is some(at) { browsing(edit state, at) } else { choosing(edit state) }
   for i, digit in "123456789".char_list() {
     if ui.is_pressed(:char(digit)) { state.toggle_lock(Trait.all[i]) }
   }
@@ -176,16 +175,22 @@ fn choosing(edit state: App) {
 
   a = state.breeder.favorite
   b = state.breeder.challenger
+  var place = 0
   ui.with_size((columns, rows) => {
+    lists_kept = not a.kept.is_empty() and rows > 2 * min_specimen_rows
+    height = if lists_kept { (rows - 1) / 2 } else { rows / 2 }
+
+    // Even with no room for them, the history needs a page of A's and B's to open at.
+    (cells, line_count) =
+      text_area(max(columns, min_specimen_columns), max(height, min_specimen_rows))
+    (sheet, is_overflow_next) = current_sheet(state, cells, line_count)
+    place = sheet.start
+
     // She can't pick here, since a cropped pair might look the same.
     if columns < min_specimen_columns or rows < 2 * min_specimen_rows {
       return ui.text("Enlarge the terminal to see both specimens.")
     }
 
-    lists_kept = not a.kept.is_empty() and rows > 2 * min_specimen_rows
-    height = if lists_kept { (rows - 1) / 2 } else { rows / 2 }
-    (cells, line_count) = text_area(columns, height)
-    (sheet, is_overflow_next) = current_sheet(state, cells, line_count)
     show_specimen("A  your favorite", a, sheet, columns, height)
     show_specimen("B  a variation", b, sheet, columns, height)
     if lists_kept { kept_line(a.kept) }
@@ -199,10 +204,11 @@ fn choosing(edit state: App) {
   trait_headings(state.breeder.locks)
   trait_row("A", a.genome, a.genome)
   trait_row("B", b.genome, a.genome)
+  if ui.is_pressed(:char(' ')) { state.turn_page() }
   if ui.is_pressed(:char('k')) { state.is_asking_character = true }
   if ui.is_pressed(:char('t')) { state.draft = "" }
   if ui.is_pressed(:char('w')) { state.go_wild() }
-  if ui.is_pressed(:char('h')) { state.open_history() }
+  if ui.is_pressed(:char('h')) { state.open_history(place) }
   if ui.is_pressed(:char('s')) { state.save() }
   ui.label(
     "a b pick  1-9 lock  k keep  h back  w wild  t text  space more  s save A  q quit",
@@ -219,17 +225,17 @@ fn current_sheet(state: App, cells: Int, line_count: Int) -> (Sheet, Bool) {
   a = state.breeder.favorite
   b = state.breeder.challenger
   text = state.text else return (specimen.sample_sheet(state.page, a, b, cells, line_count), false)
-  lines = specimen.page(text, state.page, cells, line_count)
-  match specimen.own_sheets(lines, a, b, cells, line_count) {
+  whole = specimen.page(text, state.page, cells, line_count)
+  match specimen.own_sheets(whole, a, b, cells, line_count) {
     (_, some(overflow)) if state.is_on_overflow => (overflow, false)
     (first, overflow) => (first, overflow is not none)
   }
 }
 
-fn browsing(edit state: App, index: Size) {
+fn browsing(edit state: App, at: Browsing) {
   // The preview never shows any alphabet but the one that Enter brings back.
   claim before App.go_back(_, chosen, ancestor) {
-    chosen == index and every show_specimen(_, font, _, _, _) returned _ { font == ancestor }
+    chosen == at.selected and every show_specimen(_, font, _, _, _) returned _ { font == ancestor }
   }
 
   // Enter is only taken while that preview is laid out, with room for a line of text.
@@ -237,6 +243,7 @@ fn browsing(edit state: App, index: Size) {
     any show_specimen(_, font, _, _, height) returned _ { font == ancestor and height >= 9 }
   }
 
+  index = at.selected
   revived = state.revived(index)
   history = state.breeder.history
   var is_previewed = false, preview_rows = 0
@@ -247,8 +254,9 @@ fn browsing(edit state: App, index: Size) {
     font = revived else return ui.text("This generation can't come back", style: changed)
     title = "Generation {index + 1}{caveat(font, history[index].font, state.breeder.locks)}"
     (cells, line_count) = text_area(columns, rows)
-    lines = specimen.page(state.text else specimen.sample, state.page, cells, line_count)
-    show_specimen(title, font, Sheet { lines }, columns, rows)
+    text = state.text else specimen.sample
+    number = specimen.page_holding(text, at.place, cells, line_count) + at.pages_turned
+    show_specimen(title, font, specimen.page(text, number, cells, line_count), columns, rows)
     is_previewed = true
   })
 
@@ -264,7 +272,8 @@ fn browsing(edit state: App, index: Size) {
   })
 
   if not kept.is_empty() { kept_line(kept) }
-  state.browsing = selected
+  pages_turned = if ui.is_pressed(:char(' ')) { at.pages_turned + 1 } else { at.pages_turned }
+  state.browsing = Browsing { ..at, selected, pages_turned }
   if is_previewed and revived is some(font) and ui.is_pressed(:enter) { state.go_back(index, font) }
   if ui.is_pressed(:escape) or ui.is_pressed(:char('h')) { state.browsing = none }
   ui.label("↑ ↓ choose   enter go back to it   esc cancel   space more text", style: muted)

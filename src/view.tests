@@ -81,7 +81,7 @@ test "each specimen reads back as its own alphabet's pixels, with the changed ch
         screen,
         top,
         font,
-        specimen.page(specimen.sample, player.state.page, cells, line_count),
+        specimen.page(specimen.sample, player.state.page, cells, line_count).lines,
       )
       expect cell_at(screen, 10 * cells, top) == grid_of(font, specimen.telltale(a, b))
     }
@@ -249,7 +249,7 @@ test "with no room for the preview, it says so and ignores Enter until there is"
   player.session.resize(each((80, 15), (19, 24), (80, 7), (80, 2)))
   screen = player.press("")
   expect screen.words().list().join(" ").contains("Enlarge the terminal to see this generation.")
-  expect player.press("\r") == screen and player.state.browsing == 1
+  expect player.press("\r") == screen and player.state.browsing?.selected == 1
   expect player.state.breeder.history == before.history
   expect player.state.breeder.challenger == before.challenger
 
@@ -267,7 +267,7 @@ test "with no room for the preview, the arrows and Esc still work" {
   _ = player.press("bbh")
   player.session.resize(each((80, 15), (19, 24), (80, 7)))
   _ = player.press("\r{up}")
-  expect player.state.browsing == 0
+  expect player.state.browsing?.selected == 0
   _ = player.press(escape)
   expect player.state.browsing is none and player.state.breeder.history.size == 3
 }
@@ -293,7 +293,7 @@ test "at every size, Enter brings back the pixels that are on the screen, or doe
       screen = player.press("")
       _ = player.press("\r")
       if columns < 20 or rows < 16 {
-        expect player.state.browsing == 1 and player.state.breeder.history.size == 3
+        expect player.state.browsing?.selected == 1 and player.state.breeder.history.size == 3
       } else {
         expect player.state.browsing is none and not screen.contains("Enlarge")
         top = row_under(screen, "─ Generation 2")
@@ -672,7 +672,7 @@ test "a kept bold m comes back with generation 1, which is then unsaved until it
   for page in 1..10 {
     preview = player.press(" ")
     top = row_under(preview, "─ Generation 1, adjusted to your kept characters")
-    expect_sample(preview, top, mixed, specimen.page(specimen.sample, page, 8, 2))
+    expect_sample(preview, top, mixed, specimen.page(specimen.sample, page, 8, 2).lines)
   }
 
   expect player.press("\rq").contains(favorite_question) and player.state.breeder.favorite == mixed
@@ -958,6 +958,31 @@ test "the preview opens at A's and B's place in her text" {
   }
 }
 
+test "from an extra page, the preview opens at what was pushed there, and only Esc returns to it" {
+  var player = Player.varying_nine("abcdefghijkl", (20, 50))
+  player.expect_pages(["ab\nc9", "d9", "ef\ng9", "h9", "ij\nk9"], line_count: 2)
+  expect player.preview_after("h", line_count: 5) == "kl"
+  (key, page) = each((escape, "l9"), ("\r", "ij\nk9"))
+  _ = player.press(key)
+  player.expect_pages([page], line_count: 2)
+}
+
+test "the preview holds its place in another generation, and at another size" {
+  var player = Player.new()
+  expect player.preview_after("bb    h{up}") == "sphinx\nof black"
+  player.session.resize((50, 16))
+  expect player.preview_after("", line_count: 1) == "black"
+}
+
+test "with no room for A and B, the preview opens at the page that they'd show" {
+  var player = Player.new()
+  _ = player.press("    ")
+  player.session.resize((80, each(2, 16, 22)))
+  _ = player.press("h")
+  player.session.resize((80, 16))
+  expect player.preview_after("", line_count: 1) == "of black"
+}
+
 const backspace = "\x7f"
 
 test "keys that are typed into the text don't do their usual jobs" {
@@ -1132,8 +1157,8 @@ test "from every page of any text, the history opens at the same place and leave
   seed = u64(columns)
   var player = Player.new(seed, (columns, rows)), rng = random.new(seed)
 
-  // Kept letters make for extra pages, and locks make the picks quick.
-  _ = player.press("{keeping("abc")}124567")
+  // Kept letters make for extra pages, and locks make the picks quick. The x clears the notice.
+  _ = player.press("{keeping("abc")}124567x")
   player.expect_previews_to_follow(specimen.sample, line_count, preview_lines)
   for names in ["abc", "abc ", "abcabcabc  n1", "{all_but_nine}9     "] {
     keys = names.char_list()
