@@ -128,6 +128,8 @@ none can skip these checks, and that no other check turns an alphabet away.
   yours only gets the changed character if A and B draw it alike, and only spills onto an extra page if
   it's also full. That the pages are made from all that you typed, and that Space shows each in turn,
   is only tested.
+- The page that's found for a place in the text holds that place, whatever the terminal's size. That
+  the preview is given A's and B's place, and shows that page, is only tested.
 - While `t` is asking, it takes every key but Ctrl-C, and none of them picks, locks, keeps, saves or
   quits. A, B, the history and the limit on change stay as they were. That it goes on asking until
   Enter or Esc is only tested.
@@ -157,8 +159,8 @@ none can skip these checks, and that no other check turns an alphabet away.
 - Each key does its own job, A is the upper specimen, the preview appears, and kept characters are
   listed.
 - The built-in sample's pages show every character.
-- The preview opens on its page that holds the start of A's and B's, and Space pages on from there.
-  Esc leaves A and B on their page, and Enter on the one that a pick would.
+- The preview opens at the place where A's and B's page begins, and Space pages on from there. Esc
+  leaves A and B on their page, and Enter on the one that a pick would.
 - Which keys make up your text, that the top line shows them, where its lines break, and that it
   appears in A, B and the previews.
 - A saved file's header names its traits and kept characters, and a save takes the next free name,

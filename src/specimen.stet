@@ -131,6 +131,8 @@ pub fn page(text: Str, number: Size, cells: Int, line_count: Int) -> Sheet {
   spec lines = wrap(text, cells)
   claim result.lines == nth_page(lines, number % lines.size.ceil_div(line_count), line_count)
   claim lines_fit(result.lines, cells, line_count) and result.telltale is none
+  claim result.start
+    == letters_in(first_pages(lines, number % lines.size.ceil_div(line_count), line_count)).size
 
   all = wrap(text, cells)
   first = number % all.size.ceil_div(line_count) * line_count
@@ -140,10 +142,15 @@ pub fn page(text: Str, number: Size, cells: Int, line_count: Int) -> Sheet {
 // Returns the number of the page that holds this place.
 pub fn page_holding(text: Str, place: Place, cells: Int, line_count: Int) -> Size {
   require cells >= 1 and line_count >= 1
+  spec lines = wrap(text, cells)
+  claim letters_in(first_pages(lines, result, line_count)).size <= place
+  claim place < letters_in(first_pages(lines, result + 1, line_count)).size
 
   all = wrap(text, cells)
-  for i in 0..all.size {
-    if place < count_letters(all[..i + 1]) { return i / line_count }
+  for number in 0..all.size.ceil_div(line_count) {
+    invariant letters_in(first_pages(lines, number, line_count)).size <= place
+
+    if place < count_letters(all.first_items((number + 1) * line_count)) { return number }
   }
 
   panic("that place isn't in the text")
@@ -177,6 +184,10 @@ pub fn own_sheets(
   }
 
   claim sheets.flat_map(sheet => letters_in(sheet.lines)) == letters_in(whole.lines)
+  claim result.0.start == whole.start
+  claim if result.1 is some(overflow) {
+    overflow.start == whole.start + letters_in(result.0.lines).size
+  }
 
   // The text gives up no more room than it has to.
   spec is_full = whole.lines.size == line_count and every line in whole.lines { line.size == cells }

@@ -243,6 +243,10 @@ fn browsing(edit state: App, at: Browsing) {
     any show_specimen(_, font, _, _, height) returned _ { font == ancestor and height >= 9 }
   }
 
+  // A and B stay on their page, except that going back leaves its overflow, as a pick does.
+  claim state.page == (old state).page
+  claim state.is_on_overflow == ((old state).is_on_overflow and App.go_back never called)
+
   index = at.selected
   revived = state.revived(index)
   history = state.breeder.history
