@@ -61,6 +61,15 @@ test "a saved file opens, and saves again with the same bytes" {
   expect Fs.files["alphabet-1.txt"] == saved and Fs.files["alphabet-2.txt"] == saved
 }
 
+test "a file with a byte-order mark opens with nothing kept, and saves without the mark" {
+  run_as_written()
+  Fs.files["mine.txt"] = "\u{feff}{plain_file()}".replace("\n", each("\n", "\r\n")).into_bytes()
+  Env.arguments = ["--open", "mine.txt"]
+  Stdin.after(1s, "sq")
+  expect main() == 0 and Fs.files["alphabet-1.txt"] == plain_file().bytes
+  expect Fs.files["mine.txt"].starts_with([0xef, 0xbb, 0xbf])
+}
+
 test "a seed repeats the offers for an opened file" {
   run_as_written()
   Fs.files["mine.txt"] = two_bowl_file().into_bytes()
@@ -83,6 +92,9 @@ fn expect_refusal(reason: Str) {
 
 test "a missing file is refused" { expect_refusal("no such file or folder") }
 
+const nothing_to_vary =
+  "its kept and edited characters leave nothing to vary (editing a trait doesn't redraw the grids)"
+
 test "a file that's refused is named, with the reason and what's at fault, and left as it was" {
   plain = plain_file()
   cases: List<(Text, Text)> = [
@@ -93,8 +105,10 @@ test "a file that's refused is named, with the reason and what's at fault, and l
     (o_as_c_file([(7, 2), (7, 7)]), "c and o need to be at least three pixels apart"),
     (
       plain.replace("book\n", "book\nkept: abcdefghijklmnopqrstuvwxyz0123456789\n"),
-      "its kept and edited characters leave nothing to vary",
+      nothing_to_vary,
     ),
+    (plain.replace("light", "bold"), nothing_to_vary),
+    ("\u{feff}\u{feff}{plain}", `line 1: expected "cell: 10 x 16"`),
   ]
   (file, reason) = each(cases)
   Fs.files["mine.txt"] = copy file.bytes
