@@ -82,6 +82,33 @@ test "a file that ends early, goes on or isn't text is refused" {
   expect bad_line("{file}\nmore\n") == 661
 }
 
+// What the file would be saved as, or why it's refused.
+fn outcome(file: Str) -> Text {
+  grids.text(parse(file)) catch e {
+    match e {
+      BadLine(bad) => "line {bad.number}: {bad.reason}"
+      alphabet.Flaw(flaw) => flaw.message()
+    }
+  }
+}
+
+test "what an editor adds unseen changes neither what opens nor why it's refused" {
+  (mark, line_end) = (each("", "\u{feff}"), each("\n", "\r\n"))
+  var rng = random.new(1)
+  for _ in 0..40 {
+    inked =
+      with_ink(plain_file(), characters[rng.below(36)], [(1 + rng.below(16), 1 + rng.below(10))])
+    for file in [inked, with_line(1 + rng.below(30), "?")] {
+      expect outcome("{mark}{file.replace("\n", line_end)}") == outcome(file)
+    }
+  }
+}
+
+test "a byte-order mark is refused anywhere but at the very start" {
+  number = each(2..=30)
+  expect bad_line(with_line(number, "\u{feff}{plain_file().lines()[number - 1]}")) == number
+}
+
 test "edited grids open exactly if they keep the rules, and then save and open unchanged" {
   set_time_limit(120s)
   var rng = random.new(1), file = plain_file(), opened = 0
