@@ -87,9 +87,11 @@
   saved in this session. Which characters are kept doesn't count. A save that failed isn't a save.
 - An opened file is the starting alphabet and generation 1, with no locks and a limit of 3 notches.
   The history lasts for one session.
-- A file has to be in the saved form, apart from Windows line ends and missing or extra line ends at
-  the end. So a `kept` line lists at least one character, each once, in the grids' order. Only a
-  file's first fault is reported.
+- A file has to be in the saved form, apart from one byte-order mark at its very start, Windows line
+  ends and missing or extra line ends at the end. So a `kept` line lists at least one character, each
+  once, in the grids' order. Only a file's first fault is reported.
+- The refusal of a file that leaves nothing to vary always ends "(editing a trait doesn't redraw the
+  grids)", whatever I edited.
 - An older file's solid k opens as a kept character, like any edited grid. So that file is refused if
   the other 35 are kept too.
 - `--open` follows links, except one named `alphabet-*.txt` in the working folder. That's refused,

@@ -75,6 +75,12 @@ just where you drew it. Each grid needs 16 rows of 10 pixels with the last colum
 13, and ink below that exactly if it's g, j, p, q or y. The three-pixel rule applies too. An older
 file's k may have no gap between its stem and its leg, and then it's kept like any edited grid.
 
+Editing a trait doesn't redraw the grids. Each one that the new traits would draw differently is kept
+as it is, until you release it. If that leaves nothing to vary, as changing `light` to `bold` in the
+plain alphabet does, the file is refused.
+
+One byte-order mark at the very start of a file is ignored, and a save never writes one.
+
 If the file can't be opened, the toy exits with code 1, and names it and its first fault:
 
     breed: can't open mine.txt: line 26: a has ink in the last column

@@ -48,7 +48,7 @@ fn open(path: Path, seed: u64) -> App {
       io.Error(error) => "{error.reason}"
       BadLine(bad) => "line {bad.number}: {bad.reason}"
       Flaw(flaw) => flaw.message()
-      NothingToVary(_) => "its kept and edited characters leave nothing to vary"
+      NothingToVary(_) => "its kept and edited characters leave nothing to vary (editing a trait doesn't redraw the grids)"
     }
 
     fail CantOpen { reason }

@@ -6,12 +6,15 @@ import ./kept { Kept }
 import ./skeleton { characters }
 import ./typeface
 
+// Some editors put this at the start of a file, where she can't see it.
+const byte_order_mark = "\u{feff}"
+
 // The file isn't in the saved form. Lines count from 1.
 pub data BadLine { number: Int, reason: Text }
 
 // Fails with a BadLine, or with a Flaw if the grids aren't legible.
 pub fn parse(contents: [u8]) -> Alphabet {
-  var reader = Reader { rest: contents }
+  var reader = Reader { rest: contents.strip_prefix(byte_order_mark) else contents }
   reader.require_line("cell: {cell_width} x {cell_height}")
   reader.require_line("baseline: under row {baseline_row + 1}")
   traits = reader.traits()
