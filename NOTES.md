@@ -1,10 +1,7 @@
 # Notes
 
 ## Open questions
-- My text is to have the specimen's whole width, but A and B may draw a whole page of it alike, and
-  rule 4 says that I can always see a difference. Rule 4 wins: on just those pages the "changed"
-  character comes back, and if the page is full it pushes the end of the text to an extra page. So at
-  80 by 24, `variable` is then `variabl` and `e`. Is that the right way to make room?
+None.
 
 ## Rules that must always hold
 1. Every character fits the same cell and sits on the same baseline, kept and hand-drawn ones too.
@@ -69,6 +66,8 @@
   "changed" character appear, in the last cell of the first line that leaves it free. If none does,
   the last line's last word, or the last letter of its only word, moves to an extra page. A pick made
   there returns to the page that it came from.
+- If that extra page goes away while I'm on it, a keep that brings it back turns to it again.
+- A key such as Delete whose bytes lag behind its Esc byte counts as Esc, and then as other keys.
 - The preview opens on its page that holds the place in the text where A's and B's page begins, even
   if that's an extra page. If they have no room, it's the page that they'd show at the nearest size
   that fits. Space pages on from there, in the preview only.
@@ -85,6 +84,7 @@
   pixels, it's newly mixed, and `q` treats it as one that I picked with `b`.
 - An alphabet is unsaved unless both its settings and its pixels match the starting alphabet, or one
   saved in this session. Which characters are kept doesn't count. A save that failed isn't a save.
+- Closing the terminal quits without asking.
 - An opened file is the starting alphabet and generation 1, with no locks and a limit of 3 notches.
   The history lasts for one session.
 - A file has to be in the saved form, apart from one byte-order mark at its very start, Windows line
@@ -94,5 +94,6 @@
   grids)", whatever I edited.
 - An older file's solid k opens as a kept character, like any edited grid. So that file is refused if
   the other 35 are kept too.
+- A file can't be piped in to `--open`.
 - `--open` follows links, except one named `alphabet-*.txt` in the working folder. That's refused,
   with an extra line about the program's limits. The file opens by its own path.

@@ -37,8 +37,9 @@ weight of horizontal strokes), reach (of ascenders and tails), slant and forms (
 a, i, m, y and 0). A saved file lists them and any kept characters, and then has a 10 by 16 grid of
 `#` and `.` for each character.
 
-Italic comes in light and bold, but not in black. In bold italic, m and w have no room to slant, so
-they stay upright. A black k has no foot on its stem, since that would run into its leg.
+Italic comes in light and bold, and may come in black once characters are kept. In bold or black
+italic, m and w have no room to slant, so they stay upright. A black k has no foot on its stem, since
+that would run into its leg.
 
 **Any two of an alphabet's 36 characters differ by at least three pixels,** however far one is moved
 sideways. Exactly three is enough. An alphabet that breaks this rule never appears as A, as B or in
@@ -157,8 +158,8 @@ none can skip these checks, and that no other check turns an alphabet away.
 **Only tested**
 - How the strokes are drawn, and that each trait changes them.
 - Every setting of every trait is in over 1,000 of the alphabets on offer.
-- Which weights italic comes in. Bold italic comes with every setting of the other seven traits, and
-  only its m and w stay upright.
+- Which weights italic comes in, with nothing kept. Bold italic comes with every setting of the other
+  seven traits, and only its m and w stay upright.
 - Variations make use of the limit, and all come up before any comes round again, unless a new lock
   or keep turns B into one that you've seen. Settings that show the same pixels count as one variation.
 - Keys stay quick when locks leave few alphabets legible, and however many characters are kept.
@@ -172,7 +173,8 @@ none can skip these checks, and that no other check turns an alphabet away.
 - A saved file's header names its traits and kept characters, and a save takes the next free name,
   even if two are made at once.
 - A saved file opens again with the same traits, pixels and kept characters. One that isn't in the
-  saved form is refused, and the message names the line or the characters at fault.
+  saved form is refused, and the message names the line or the characters at fault. A leading
+  byte-order mark or Windows line ends change neither.
 - Which question `q` asks, that it appears, and what each key does in it. Ctrl-C doesn't ask.
 - Enter is ignored under 20 columns, and works from 20 by 16 up. A smaller terminal asks to be
   enlarged.
