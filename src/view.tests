@@ -384,6 +384,11 @@ test "a black k with slab serifs has its gap, and an older file's solid one open
   var reopened = Player.open(older)
   screen = reopened.press("tkick\r")
   expect screen.contains("\nkept: k\n") and cell_at(screen, 0, row_under(screen, "─ A")) == solid
+
+  // As with any edited grid, it can't be the last character that's free to vary.
+  others = "book\nkept: abcdefghijlmnopqrstuvwxyz0123456789\n"
+  expect Player.open(saved_text().replace("book\n", others)) succeeds
+  expect Player.open(older.replace("book\n", others)) fails breeder.NothingToVary {}
 }
 
 test "q asks first if the favorite isn't saved" {
