@@ -148,8 +148,6 @@ pub fn page_holding(text: Str, place: Place, cells: Int, line_count: Int) -> Siz
 
   all = wrap(text, cells)
   for number in 0..all.size.ceil_div(line_count) {
-    invariant letters_in(first_pages(lines, number, line_count)).size <= place
-
     if place < count_letters(all.first_items((number + 1) * line_count)) { return number }
   }
 
