@@ -1,0 +1,60 @@
+// Sessions that start from a file. The program's own refusals are in src/main.tests.
+import crc
+import system { FakeDisk }
+import /src/breeder
+import /src/genome
+import /src/helpers { grid_in, has_gap, plain_file, two_bowl_file, with_grid }
+import ./player { Player, escape, favorite_question, saved_text }
+import ./reading { cell_at, row_under }
+
+with Fs, Disk, FileInfo, FileControl = FakeDisk.new()
+
+test "an opened file is generation 1, with a limit of 3 notches that falls as usual" {
+  var player = Player.open(plain_file().replace("\n", each("\n", "\r\n")))
+  screen = player.press("")
+  expect screen.contains("generation 1   changes: fine ●●●○○○○ wild")
+  expect not screen.contains("kept") and not screen.contains("*")
+  expect player.state.breeder.challenger.genome.distance(genome.plain) == 3
+  expect player.press("a").contains("fine ●●●○○○○") and player.press("a").contains("fine ●●○○○○○")
+  expect player.press("w").contains("fine ●●●●●●●")
+}
+
+test "a hand-drawn g shows in both specimens, and comes back kept after it's released" {
+  mine = grid_in(two_bowl_file(), 'g')
+  var player = Player.open(two_bowl_file())
+  opened = player.press("")
+  released = player.press("kgx")
+  expect released.contains("generation 2 ") and not released.contains("kept")
+  expect cell_at(released, 0, row_under(released, "─ A")) == grid_in(plain_file(), 'g')
+  expect player.press("q").contains(favorite_question)
+  _ = player.press(escape)
+  player.go_back_to(1)
+  returned = player.press("x")
+  expect returned.contains("generation 3 ")
+  for screen in [opened, returned] {
+    expect screen.contains("\nkept: g\n")
+    for title in ["─ A", "─ B"] { expect cell_at(screen, 0, row_under(screen, title)) == mine }
+  }
+}
+
+test "a black k with slab serifs has its gap, and an older file's solid one opens as kept" {
+  var player = Player.new(seed: 2)
+  _ = player.press("bs")
+  expect player.favorite_settings() == "medium soft black slab wide thin long upright book"
+  expect has_gap(grid_in(saved_text(), 'k'))
+
+  // The checksum is that of the file that older versions saved for these keys.
+  var solid = grid_in(saved_text(), 'k')
+  solid[12] = "#########."
+  older = with_grid(saved_text(), 'k', solid)
+  expect crc.crc32(0, older) == 0x9cecdf26
+
+  var reopened = Player.open(older)
+  screen = reopened.press("tkick\r")
+  expect screen.contains("\nkept: k\n") and cell_at(screen, 0, row_under(screen, "─ A")) == solid
+
+  // As with any edited grid, it can't be the last character that's free to vary.
+  others = "book\nkept: abcdefghijlmnopqrstuvwxyz0123456789\n"
+  expect Player.open(saved_text().replace("book\n", others)) succeeds
+  expect Player.open(older.replace("book\n", others)) fails breeder.NothingToVary {}
+}

@@ -1,0 +1,88 @@
+// Plays a session with no terminal, for the other tests in this folder.
+import system { FakeDisk }
+import extra/term_ui as ui
+import /src/alphabet { Alphabet }
+import /src/app { App }
+import /src/breeder { Breeder }
+import /src/genome { Trait }
+import /src/grids
+import /src/reader
+import /src/view
+import ./reading { read_back }
+
+with Fs, Disk, FileInfo, FileControl = FakeDisk.new()
+
+pub const up = "\x1b[A"
+pub const end = "\x1b[F"
+pub const escape = "\x1b"
+pub const backspace = "\x7f"
+
+pub const favorite_question = "Your favorite isn't saved"
+pub const picks_question = "Your latest picks aren't saved"
+
+pub const all_but_nine = "abcdefghijklmnopqrstuvwxyz012345678"
+
+// The keys that keep or release each of these characters.
+pub fn keeping(names: Str) -> Text { names.char_list().map(char => "k{char}").join("") }
+
+pub data Player { state: App, session: ui.Session }
+
+pub fn Player.new(seed: u64 = 1, size: (Int, Int) = (80, 24)) -> Player {
+  Player { state: App.new(seed), session: ui.Session.new(size) }
+}
+
+pub fn Player.open(file: Str, seed: u64 = 1) -> Player {
+  Player {
+    state: App.of(Breeder.open(reader.parse(file), seed)),
+    session: ui.Session.new((80, 24)),
+  }
+}
+
+// A and B can only differ in their 9.
+pub fn Player.varying_nine(text: Str, size: (Int, Int) = (80, 24)) -> Player {
+  var player = Player.new(size: size)
+  _ = player.press(keeping(all_but_nine))
+  _ = player.press("t{text}\r")
+  player
+}
+
+// Returns the text on the screen after these keys.
+pub fn Player.press(edit self, keys: Str) -> Text {
+  @session.send_keys(keys)
+  @session.render((edit provider) => with ui.View = edit provider { view.show(edit @state) }).text()
+}
+
+// Goes back by the history's own keys. Generations count from 1, as they do on the screen.
+pub fn Player.go_back_to(edit self, generation: Int) {
+  keys = "h{up.repeat(@state.breeder.history.size - 1 - generation)}\r"
+  expect @press(keys).contains("Went back to generation {generation}.")
+}
+
+pub fn Player.favorite_settings(self) -> Text {
+  Trait.all.map(which => @state.breeder.favorite.genome.label(which)).join(" ")
+}
+
+// Expects A and B to show each of these in turn, and presses Space after each.
+pub fn Player.expect_pages(edit self, pages: [Text], line_count: Int = 1) {
+  for page in pages {
+    screen = @press("")
+    expect read_back(screen, "─ A", @state.breeder.favorite, line_count) == page
+    expect read_back(screen, "─ B", @state.breeder.challenger, line_count) == page
+    _ = @press(" ")
+  }
+}
+
+// Reads back the first generation's preview after these keys.
+pub fn Player.preview_after(edit self, keys: Str, line_count: Int = 2) -> Text {
+  read_back(@press(keys), "─ Generation 1", Alphabet.grow(genome.plain), line_count)
+}
+
+pub fn saved_text() -> Text {
+  Fs.files["alphabet-1.txt"].utf8() else panic("it isn't text")
+}
+
+// Whether one of the files on the disk has exactly this alphabet.
+pub fn is_on_disk(font: Alphabet) -> Bool {
+  expected = grids.text(font)
+  Fs.files.any((_, contents) => contents == expected.bytes)
+}
