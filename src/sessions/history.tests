@@ -8,7 +8,7 @@ import /src/helpers { close_pairs, kept_from }
 import /src/specimen
 import /src/taste { Taste }
 import ./player { Player, end, escape, favorite_question, saved_text, up }
-import ./reading { expect_sample, first_word, row_under }
+import ./reading { read_back }
 
 with Fs, Disk, FileInfo, FileControl = FakeDisk.new()
 
@@ -42,9 +42,9 @@ test "Enter brings back the pixels that the preview showed, and that generation'
   (locks, index) = (each("", "23", "1678"), each(0..6))
   var player = Player.new(seed: 7)
   preview = player.press("bbbbbbaaaa{locks}h{up.repeat(5 - index)}")
-  top = row_under(preview, "─ Generation {index + 1}")
   _ = player.press("\r")
-  expect_sample(preview, top, player.state.breeder.favorite, ["glyphs", "1il 0o8"])
+  font = player.state.breeder.favorite
+  expect read_back(preview, "─ Generation {index + 1}", font, line_count: 2) == "glyphs\n1il 0o8"
   expect player.state.breeder.taste.step() == 7 - index / 4
 }
 
@@ -55,7 +55,8 @@ test "an ancestor comes back with its locks, its characters apart, and as the pr
   expect preview.contains("Generation 1, adjusted to your locks")
   previewed = player.state.revived(0) else panic("it can't come back")
 
-  expect first_word(player.press("\rs")) == first_word(preview)
+  expect read_back(preview, "─ Generation 1", previewed) == "glyphs"
+  expect read_back(player.press("\rs"), "─ A", previewed).starts_with("glyphs ")
   expect saved_text() == grids.text(previewed)
   expect saved_text().contains("round: square\nweight: black\n")
   expect close_pairs(saved_text()) == []
@@ -68,10 +69,10 @@ test "a kept bold m comes back with generation 1, which is then unsaved until it
   expect bold.genome.label(:weight) == "bold"
   mixed = Alphabet.grow(genome.plain, kept_from(bold, "m"))
   _ = player.press("kmh")
+  title = "─ Generation 1, adjusted to your kept characters"
   for page in 1..10 {
-    preview = player.press(" ")
-    top = row_under(preview, "─ Generation 1, adjusted to your kept characters")
-    expect_sample(preview, top, mixed, specimen.page(specimen.sample, page, 8, 2).lines)
+    lines = specimen.page(specimen.sample, page, 8, 2).lines
+    expect read_back(player.press(" "), title, mixed, line_count: 2) == lines.join("\n")
   }
 
   expect player.press("\rq").contains(favorite_question) and player.state.breeder.favorite == mixed

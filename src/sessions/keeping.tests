@@ -9,9 +9,22 @@ import /src/reader
 import /src/skeleton { characters }
 import /src/typeface
 import ./player { Player, all_but_nine, escape, is_on_disk, keeping, saved_text, up }
-import ./reading { cell_at, expect_sample, grid_of, row_under, specimens }
+import ./reading { cell_at, grid_of, read_back, row_under, specimens }
 
 with Fs, Disk, FileInfo, FileControl = FakeDisk.new()
+
+// Checks the text that an alphabet would be saved as, and opens it again.
+fn expect_sound(font: Alphabet, kept: Map<Char, List<Text>>) {
+  file = grids.text(font)
+  expect close_pairs(file) == [] and reader.parse(file) == font
+  for char in characters {
+    rows = grid_of(font, char)
+    expect rows[12].contains("#")
+      and rows[13..].join("").contains("#") == "gjpqy".contains("{char}")
+  }
+
+  for char, rows in kept { expect font.kept.has(char) and grid_in(file, char) == rows }
+}
 
 test "k and a character keeps it and does nothing else, and it outlasts ten picks" {
   var player = Player.new()
@@ -65,9 +78,7 @@ test "with a character kept, picks and going back still work on the smallest scr
   player.session.resize((20, 16))
   preview = player.press("h")
   expect player.press("\r").contains("Went back")
-  expect_sample(preview, row_under(preview, "─ Generation 1"), player.state.breeder.favorite, [
-    "gl",
-  ])
+  expect read_back(preview, "─ Generation 1", player.state.breeder.favorite) == "gl"
 }
 
 test "a release names the characters in its way, and a clash keeps a generation from coming back" {
@@ -86,19 +97,6 @@ test "a release names the characters in its way, and a clash keeps a generation 
   expect player.press("\r") == refusal and player.state.breeder.history == before.history
   expect player.state.breeder.favorite == before.favorite
     and player.state.breeder.challenger == before.challenger
-}
-
-// Checks the text that an alphabet would be saved as, and opens it again.
-fn expect_sound(font: Alphabet, kept: Map<Char, List<Text>>) {
-  file = grids.text(font)
-  expect close_pairs(file) == [] and reader.parse(file) == font
-  for char in characters {
-    rows = grid_of(font, char)
-    expect rows[12].contains("#")
-      and rows[13..].join("").contains("#") == "gjpqy".contains("{char}")
-  }
-
-  for char, rows in kept { expect font.kept.has(char) and grid_in(file, char) == rows }
 }
 
 test "in a long session, kept characters hold still, and all that's shown is legible and opens again" {

@@ -5,10 +5,21 @@ import /src/alphabet { Alphabet }
 import /src/app { App }
 import /src/genome
 import /src/helpers { plain_file }
-import ./player { Player, all_but_nine, keeping, saved_text }
+import ./player { Player, keeping, random_text, saved_text, text_mixes }
 import ./reading { read_back, specimens }
 
 with Fs, Disk, FileInfo, FileControl = FakeDisk.new()
+
+// Reads a specimen's letters and digits back, without the changed character, which is the one that
+// A and B don't share.
+fn Player.letters_shown(self, screen: Str, title: Str, font: Alphabet, line_count: Int) -> Text {
+  (a, b) = (@state.breeder.favorite, @state.breeder.challenger)
+  chars = read_back(screen, title, font, line_count).char_list().filter(char => not char.is_space())
+  alike = chars.filter(char => a.glyph(char) == b.glyph(char))
+  has_telltale = screen.contains(" changed ")
+  expect if has_telltale { alike.size == chars.size - 1 } else { alike.size < chars.size }
+  (if has_telltale { alike } else { chars }).map(char => "{char}").join("")
+}
 
 test "Space turns the page, and leaves the alphabets alone" {
   var player = Player.new()
@@ -86,17 +97,6 @@ test "a pick stays at the same part of her text, as extra pages come and go" {
   expect was_cut.size == 2
 }
 
-// Reads a specimen's letters and digits back, without the changed character, which is the one that
-// A and B don't share.
-fn Player.letters_shown(self, screen: Str, title: Str, font: Alphabet, line_count: Int) -> Text {
-  (a, b) = (@state.breeder.favorite, @state.breeder.challenger)
-  chars = read_back(screen, title, font, line_count).char_list().filter(char => not char.is_space())
-  alike = chars.filter(char => a.glyph(char) == b.glyph(char))
-  has_telltale = screen.contains(" changed ")
-  expect if has_telltale { alike.size == chars.size - 1 } else { alike.size < chars.size }
-  (if has_telltale { alike } else { chars }).map(char => "{char}").join("")
-}
-
 test "with random texts, paging shows every letter in order, and A and B differ on every page" {
   set_time_limit(120s)
   (columns, rows, line_count) = each((20, 23, 1), (39, 41, 2), (80, 24, 1), (45, 60, 3))
@@ -104,11 +104,7 @@ test "with random texts, paging shows every letter in order, and A and B differ 
   var player = Player.new(seed, (columns, rows)), rng = random.new(seed)
   _ = player.press(keeping("abc"))
   for round in 0..24 {
-    // Kept letters make for pages that A and B draw alike.
-    keys = ["abc", "abc ", "abcabcabc  n1", "{all_but_nine}9     "][round % 4].char_list()
-    var text = "a"
-    for _ in 0..rng.below(40) { text.push_char(keys[rng.below(keys.size)]) }
-
+    text = random_text(text_mixes[round % text_mixes.size], rng.below(40), edit rng)
     var screen = player.press("{if rng.below(2) == 0 { "a" } else { "b" }}t{text}\r"), shown = ""
     (a, b) = (player.state.breeder.favorite, player.state.breeder.challenger)
     twice = text.replace(" ", "").repeat(2)

@@ -4,7 +4,7 @@ import /src/app { App }
 import /src/genome
 import /src/specimen
 import ./player { Player }
-import ./reading { cell_at, expect_sample, grid_of, row_under, specimens }
+import ./reading { read_back, specimens }
 
 with Fs, Disk, FileInfo, FileControl = FakeDisk.new()
 
@@ -15,15 +15,10 @@ test "each specimen reads back as its own alphabet's pixels, with the changed ch
     screen = player.press("{key}")
     (a, b) = (player.state.breeder.favorite, player.state.breeder.challenger)
     cells = columns / 10 - 1
+    var lines = specimen.page(specimen.sample, player.state.page, cells, line_count).lines
+    lines[0] = "{lines[0].pad_end(cells)}{specimen.telltale(a, b)}"
     for (title, font) in [("─ A", a), ("─ B", b)] {
-      top = row_under(screen, title)
-      expect_sample(
-        screen,
-        top,
-        font,
-        specimen.page(specimen.sample, player.state.page, cells, line_count).lines,
-      )
-      expect cell_at(screen, 10 * cells, top) == grid_of(font, specimen.telltale(a, b))
+      expect read_back(screen, title, font, line_count) == lines.join("\n")
     }
   }
 }

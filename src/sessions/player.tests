@@ -1,4 +1,5 @@
 // Plays a session with no terminal, for the other tests in this folder.
+import random
 import system { FakeDisk }
 import extra/term_ui as ui
 import /src/alphabet { Alphabet }
@@ -24,6 +25,17 @@ pub const all_but_nine = "abcdefghijklmnopqrstuvwxyz012345678"
 
 // The keys that keep or release each of these characters.
 pub fn keeping(names: Str) -> Text { names.char_list().map(char => "k{char}").join("") }
+
+// What random texts are made of. With a, b and c kept, A and B draw many of their pages alike.
+pub const text_mixes: List<Text> = ["abc", "abc ", "abcabcabc  n1", "{all_but_nine}9     "]
+
+// An a, so that it's never blank, and then `count` characters from the mix.
+pub fn random_text(mix: Str, count: Int, edit rng: random.Rng) -> Text {
+  chars = mix.char_list()
+  var text = "a"
+  for _ in 0..count { text.push_char(chars[rng.below(chars.size)]) }
+  text
+}
 
 pub data Player { state: App, session: ui.Session }
 
@@ -70,11 +82,6 @@ pub fn Player.expect_pages(edit self, pages: [Text], line_count: Int = 1) {
     expect read_back(screen, "─ B", @state.breeder.challenger, line_count) == page
     _ = @press(" ")
   }
-}
-
-// Reads back the first generation's preview after these keys.
-pub fn Player.preview_after(edit self, keys: Str, line_count: Int = 2) -> Text {
-  read_back(@press(keys), "─ Generation 1", Alphabet.grow(genome.plain), line_count)
 }
 
 pub fn saved_text() -> Text {

@@ -1,11 +1,53 @@
 // The room that the history's preview needs, and which part of the text it shows.
 import random
 import system { FakeDisk }
+import /src/alphabet { Alphabet }
+import /src/genome
 import /src/specimen
-import ./player { Player, all_but_nine, escape, keeping, up }
-import ./reading { expect_sample, read_back, row_under }
+import ./player { Player, escape, keeping, random_text, text_mixes, up }
+import ./reading { read_back }
 
 with Fs, Disk, FileInfo, FileControl = FakeDisk.new()
+
+// Reads back the first generation's preview after these keys.
+fn Player.preview_after(edit self, keys: Str, line_count: Int = 2) -> Text {
+  read_back(@press(keys), "─ Generation 1", Alphabet.grow(genome.plain), line_count)
+}
+
+fn count_letters(page: Str) -> Int { page.char_list().count(char => not char.is_space()) }
+
+// Pages A and B twice through the text from its start, and opens the history on each page. Places
+// in the text are counted from what's on the screen.
+fn Player.expect_previews_to_follow(edit self, text: Str, line_count: Int, preview_lines: Int) {
+  var previews = List<Text>(), holder_of_letter = List<Int>(), browser = copy self
+  while holder_of_letter.size < count_letters(text) {
+    page = browser.preview_after(if previews.is_empty() { "h" } else { " " }, preview_lines)
+    holder_of_letter.grow_by(count_letters(page), previews.size)
+    previews.push(page)
+  }
+
+  a = @state.breeder.favorite
+  var place = 0
+  while place < 2 * holder_of_letter.size {
+    screen = @press("")
+    var picker = copy self
+    _ = picker.press("a")
+
+    holder = holder_of_letter[place % holder_of_letter.size]
+    expect @preview_after("h", preview_lines) == previews[holder]
+    expect @preview_after(" ", preview_lines) == previews[(holder + 1) % previews.size]
+
+    var returner = copy self
+    _ = returner.press("\r")
+    expect returner.state.page == picker.state.page
+    expect returner.state.is_on_overflow == picker.state.is_on_overflow
+    expect @press(escape) == screen
+
+    place += count_letters(read_back(screen, "─ A", a, line_count))
+    if screen.contains(" changed ") { place -= 1 }
+    _ = @press(" ")
+  }
+}
 
 test "with no room for the preview, it says so and ignores Enter until there is" {
   var player = Player.new(seed: 7)
@@ -22,9 +64,7 @@ test "with no room for the preview, it says so and ignores Enter until there is"
   preview = player.press("")
   expect player.press("\r").contains("Went back")
   expect player.state.breeder.favorite.genome == before.history[1].font.genome
-  expect_sample(preview, row_under(preview, "─ Generation 2"), player.state.breeder.favorite, [
-    "gl",
-  ])
+  expect read_back(preview, "─ Generation 2", player.state.breeder.favorite) == "gl"
 }
 
 test "with no room for the preview, the arrows and Esc still work" {
@@ -61,8 +101,8 @@ test "at every size, Enter brings back the pixels that are on the screen, or doe
         expect player.state.browsing?.selected == 1 and player.state.breeder.history.size == 3
       } else {
         expect player.state.browsing is none and not screen.contains("Enlarge")
-        top = row_under(screen, "─ Generation 2")
-        expect_sample(screen, top, player.state.breeder.favorite, ["gl"])
+        first_line = if columns == 80 { "glyphs" } else { "gl" }
+        expect read_back(screen, "─ Generation 2", player.state.breeder.favorite) == first_line
       }
     }
   }
@@ -119,41 +159,6 @@ test "with no room for A and B, the preview opens at the page that they'd show" 
   expect player.preview_after("", line_count: 1) == "of black"
 }
 
-fn count_letters(page: Str) -> Int { page.char_list().count(char => not char.is_space()) }
-
-// Pages A and B twice through the text from its start, and opens the history on each page. Places
-// in the text are counted from what's on the screen.
-fn Player.expect_previews_to_follow(edit self, text: Str, line_count: Int, preview_lines: Int) {
-  var previews = List<Text>(), holder_of_letter = List<Int>(), browser = copy self
-  while holder_of_letter.size < count_letters(text) {
-    page = browser.preview_after(if previews.is_empty() { "h" } else { " " }, preview_lines)
-    holder_of_letter.grow_by(count_letters(page), previews.size)
-    previews.push(page)
-  }
-
-  a = @state.breeder.favorite
-  var place = 0
-  while place < 2 * holder_of_letter.size {
-    screen = @press("")
-    var picker = copy self
-    _ = picker.press("a")
-
-    holder = holder_of_letter[place % holder_of_letter.size]
-    expect @preview_after("h", preview_lines) == previews[holder]
-    expect @preview_after(" ", preview_lines) == previews[(holder + 1) % previews.size]
-
-    var returner = copy self
-    _ = returner.press("\r")
-    expect returner.state.page == picker.state.page
-    expect returner.state.is_on_overflow == picker.state.is_on_overflow
-    expect @press(escape) == screen
-
-    place += count_letters(read_back(screen, "─ A", a, line_count))
-    if screen.contains(" changed ") { place -= 1 }
-    _ = @press(" ")
-  }
-}
-
 test "from every page of any text, the history opens at the same place and leaves A and B there" {
   set_time_limit(120s)
   (columns, rows, line_count, preview_lines) =
@@ -164,10 +169,8 @@ test "from every page of any text, the history opens at the same place and leave
   // Kept letters make for extra pages, and locks make the picks quick. The x clears the notice.
   _ = player.press("{keeping("abc")}124567x")
   player.expect_previews_to_follow(specimen.sample, line_count, preview_lines)
-  for names in ["abc", "abc ", "abcabcabc  n1", "{all_but_nine}9     "] {
-    keys = names.char_list()
-    var text = "a"
-    for _ in 0..20 + rng.below(20) { text.push_char(keys[rng.below(keys.size)]) }
+  for mix in text_mixes {
+    text = random_text(mix, 20 + rng.below(20), edit rng)
     _ = player.press("t{text}\r")
     player.expect_previews_to_follow(text, line_count, preview_lines)
   }

@@ -9,6 +9,26 @@ import ./player { Player, escape, favorite_question, is_on_disk, picks_question,
 
 with Fs, Disk, FileInfo, FileControl = FakeDisk.new()
 
+// Works out from the disk whether an alphabet would be lost.
+fn is_unsaved(font: Alphabet) -> Bool { font.genome != genome.plain and not is_on_disk(font) }
+
+fn is_among(font: Alphabet, fonts: [Alphabet]) -> Bool {
+  fonts.any(other => other.genome == font.genome and other.glyphs == font.glyphs)
+}
+
+// Tries q in a copy of the session. It should ask about A, or else about the picks, or else quit.
+fn Player.expect_q_to_ask(self, about_favorite: Bool, about_picks: Bool) {
+  var quitter = copy self
+  screen = quitter.press("q")
+  if about_favorite {
+    expect screen.contains(favorite_question) and not quitter.session.has_quit()
+  } else if about_picks {
+    expect screen.contains(picks_question) and not quitter.session.has_quit()
+  } else {
+    expect quitter.session.has_quit()
+  }
+}
+
 test "q asks first if the favorite isn't saved" {
   (keys, has_quit, files) = each(
     ("aq", true, 0),
@@ -136,9 +156,6 @@ test "q doesn't ask about an earlier generation that going back or releasing onl
   expect player.session.has_quit()
 }
 
-// Works out from the disk whether an alphabet would be lost.
-fn is_unsaved(font: Alphabet) -> Bool { font.genome != genome.plain and not is_on_disk(font) }
-
 test "in a long session, q asks exactly when A or a pick since the last save isn't on the disk" {
   set_time_limit(120s)
   seed = u64(each(0..8))
@@ -161,20 +178,11 @@ test "in a long session, q asks exactly when A or a pick since the last save isn
       else => if generations > 1 { player.go_back_to(1 + rng.below(min(generations - 1, 3))) }
     }
 
-    var quitter = copy player
-    screen = quitter.press("q")
-    if is_unsaved(player.state.breeder.favorite) {
-      expect screen.contains(favorite_question) and not quitter.session.has_quit()
-    } else if picks.any(font => is_unsaved(font)) {
-      expect screen.contains(picks_question) and not quitter.session.has_quit()
-    } else {
-      expect quitter.session.has_quit()
-    }
+    player.expect_q_to_ask(
+      about_favorite: is_unsaved(player.state.breeder.favorite),
+      about_picks: picks.any(font => is_unsaved(font)),
+    )
   }
-}
-
-fn is_among(font: Alphabet, fonts: [Alphabet]) -> Bool {
-  fonts.any(other => other.genome == font.genome and other.glyphs == font.glyphs)
 }
 
 test "in a long session of mixing, q asks exactly when a pick or a new mixture is in no file" {
@@ -194,14 +202,9 @@ test "in a long session of mixing, q asks exactly when a pick or a new mixture i
       made.clear()
     }
 
-    var quitter = copy player
-    screen = quitter.press("q")
-    if not is_among(a, safe) {
-      expect screen.contains(favorite_question) and not quitter.session.has_quit()
-    } else if made.any(font => not is_among(font, safe)) {
-      expect screen.contains(picks_question) and not quitter.session.has_quit()
-    } else {
-      expect quitter.session.has_quit()
-    }
+    player.expect_q_to_ask(
+      about_favorite: not is_among(a, safe),
+      about_picks: made.any(font => not is_among(font, safe)),
+    )
   }
 }

@@ -1,8 +1,6 @@
 // Reads specimens back from the text of a screen, for the other tests in this folder.
 import /src/alphabet { Alphabet }
-import /src/glyph { cell_width }
 import /src/skeleton { characters }
-import /src/specimen { line_rows }
 
 pub fn row_under(screen: Str, title: Str) -> Int {
   1 + (screen.lines().find_where(line => line.starts_with(title)) else panic("{title} is missing"))
@@ -48,21 +46,4 @@ pub fn read_back(screen: Str, title: Str, font: Alphabet, line_count: Int = 1) -
   }
 
   text.trim_end()
-}
-
-pub fn expect_sample(screen: Str, top: Int, font: Alphabet, lines: [Text]) {
-  for row, line in lines {
-    for i, char in line.char_list() {
-      expect cell_at(screen, 10 * i, top + 8 * row) == grid_of(font, char)
-    }
-  }
-}
-
-// Reads back the word that begins the upper specimen, which takes six cells.
-pub fn first_word(screen: Str) -> List<Text> {
-  screen.lines()[2..2 + line_rows].map(line => {
-    var start = ""
-    for char in line.char_list().first_items(6 * cell_width) { start.push_char(char) }
-    copy start.trim_end()
-  })
 }
