@@ -33,9 +33,34 @@ test "the history takes no k" {
   expect player.press("kg") == before
 }
 
+test "the history takes no w or s" {
+  var player = Player.new()
+  before = player.press("baaaa")
+  expect before.contains("fine ●●●●●○○ wild")
+  _ = player.press("hws")
+  expect player.press(escape) == before and Fs.files.is_empty()
+}
+
 test "the history says when a lock would change an ancestor" {
   var player = Player.new(seed: 4)
   expect player.press("b3h").contains("Generation 1, adjusted to your locks")
+}
+
+test "a lock can be set and undone inside the history" {
+  var player = Player.new()
+  expect player.press("bh3").contains("─ Generation 1, adjusted to your locks ─")
+  var unlocker = copy player
+  expect unlocker.press("3").contains("─ Generation 1 ─")
+  _ = player.press("\r")
+  expect player.state.breeder.history.size == 3
+  expect player.favorite_settings() == "medium soft bold none normal thin medium upright book"
+}
+
+test "if a lock and a kept character are both in the way, the title names the lock" {
+  var player = Player.new()
+  screen = player.press("bkm3h")
+  expect screen.contains("─ Generation 1, adjusted to your locks ─")
+  expect screen.lines()[22] == "kept: m"
 }
 
 test "Enter brings back the pixels that the preview showed, and that generation's step" {

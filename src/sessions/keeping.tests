@@ -8,7 +8,7 @@ import /src/helpers { close_pairs, grid_in, o_as_c_file, two_bowl_file }
 import /src/reader
 import /src/skeleton { characters }
 import /src/typeface
-import ./player { Player, all_but_nine, escape, is_on_disk, keeping, saved_text, up }
+import ./player { Player, all_but_nine, escape, is_on_disk, keeping, paste, saved_text, up }
 import ./reading { cell_at, grid_of, read_back, row_under, specimens }
 
 with Fs, Disk, FileInfo, FileControl = FakeDisk.new()
@@ -52,6 +52,29 @@ test "k's question ignores other keys, and Esc cancels it" {
   question = player.press("k")
   expect question.contains("which character?") and player.press(" Gé\r{up}") == question
   expect player.press(escape) == before
+}
+
+test "a paste keeps nothing, and leaves k's question open" {
+  var player = Player.new()
+  question = player.press("k")
+  expect player.press(paste("g")) == question
+  expect player.press("m").contains("\nkept: m\n")
+}
+
+test "kept characters are listed from 24 rows up" {
+  var player = Player.new(size: (80, 23))
+  expect not player.press("kg").contains("kept:")
+  player.session.resize((80, 24))
+  expect player.press("").contains("\nkept: g\n")
+}
+
+test "the list of kept characters can cost A a line of text, and the page keeps its number" {
+  var player = Player.new(size: (80, 39))
+  for (keys, line_count, word) in [("  ", 2, "black "), ("k9", 1, "sphinx "), ("k9", 2, "black ")] {
+    screen = player.press(keys)
+    expect (row_under(screen, "─ B") - row_under(screen, "─ A") - 1) / 8 == line_count
+    expect read_back(screen, "─ A", player.state.breeder.favorite).starts_with(word)
+  }
 }
 
 test "35 characters can be kept, and then picks vary the last" {

@@ -37,6 +37,21 @@ test "a hand-drawn g shows in both specimens, and comes back kept after it's rel
   }
 }
 
+test "editing a trait keeps the characters that it would redraw, until each is released" {
+  var player = Player.open(plain_file().replace("forms: book", "forms: simple"))
+  expect player.press("").contains("\nkept: aimy0\n")
+  screen = player.press("kax")  // The x clears the notice.
+  expect screen.contains("\nkept: imy0\n")
+  expect screen.contains("generation 2   changes: fine ●●●○○○○ wild")
+}
+
+test "a character stays kept if the edited trait would draw it too like another" {
+  var player = Player.open(plain_file().replace("reach: medium", "reach: short"))
+  expect player.press("").contains("\nkept: bdfghjklpqy0123456789\n")
+  expect player.press("kh")
+    .contains("Not released: h and n need to be at least three pixels apart.")
+}
+
 test "a black k with slab serifs has its gap, and an older file's solid one opens as kept" {
   var player = Player.new(seed: 2)
   _ = player.press("bs")

@@ -97,6 +97,22 @@ test "a pick stays at the same part of her text, as extra pages come and go" {
   expect was_cut.size == 2
 }
 
+test "if an extra page goes away while she's on it, a keep that brings it back turns to it again" {
+  var player = Player.varying_nine("variable")
+  _ = player.press(" ")
+  for (keys, page) in [("", "e      9"), ("ke", "variable"), ("ke", "e      9")] {
+    screen = player.press(keys)
+    expect read_back(screen, "─ A", player.state.breeder.favorite) == page
+  }
+}
+
+test "with no room for A and B, Space passes over an extra page" {
+  var player = Player.varying_nine("variable sum", (80, 22))
+  _ = player.press(" ")
+  player.session.resize((80, 24))
+  player.expect_pages(["sum    9"])
+}
+
 test "with random texts, paging shows every letter in order, and A and B differ on every page" {
   set_time_limit(120s)
   (columns, rows, line_count) = each((20, 23, 1), (39, 41, 2), (80, 24, 1), (45, 60, 3))

@@ -18,6 +18,9 @@ pub const end = "\x1b[F"
 pub const escape = "\x1b"
 pub const backspace = "\x7f"
 
+// What a terminal sends when this is pasted.
+pub fn paste(text: Str) -> Text { "\x1b[200~{text}\x1b[201~" }
+
 pub const favorite_question = "Your favorite isn't saved"
 pub const picks_question = "Your latest picks aren't saved"
 

@@ -44,3 +44,13 @@ test "an alphabet whose closest pair is exactly three pixels apart is saved with
   expect player.favorite_settings() == settings
   expect crc.crc32(0, saved_text()) == checksum and close_pairs(saved_text()) == []
 }
+
+test "with no room for A and B, locking, keeping and saving still work" {
+  var player = Player.new()
+  _ = player.press("b")
+  player.session.resize((80, 22))
+  expect player.press("3kms").contains("Enlarge") and player.state.breeder.locks.has(:weight)
+  expect Player.open(saved_text()).favorite_settings()
+    == "tall oval bold spurs normal thick medium upright simple"
+  expect saved_text().contains("\nkept: m\n")
+}

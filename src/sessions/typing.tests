@@ -1,6 +1,6 @@
 // Typing a text after t.
 import system { FakeDisk }
-import ./player { Player, all_but_nine, backspace, escape, up }
+import ./player { Player, all_but_nine, backspace, escape, paste, up }
 
 with Fs, Disk, FileInfo, FileControl = FakeDisk.new()
 
@@ -56,7 +56,7 @@ test "t's question ignores other keys" {
 
 test "a paste is typed into the text, and its line ends don't set it" {
   var player = Player.new()
-  expect player.press("t\x1b[200~max_Size\rq\x1b[201~").starts_with("Your text: maxizeq ")
+  expect player.press("t" + paste("max_Size\rq")).starts_with("Your text: maxizeq ")
 }
 
 test "the text stops at 40 characters" {
