@@ -1,4 +1,5 @@
-// A whole alphabet that's fit to offer. `Alphabet.grow` is the only way to get one.
+// A whole alphabet that's fit to offer. `Alphabet.grow` draws one and checks it. The only other way
+// to make one is `with_kept`, which changes what's kept and leaves every pixel as it was.
 import ./anatomy { has_contrast, pixels_apart, silhouette }
 import ./genome { Genome }
 import ./glyph { Glyph, baseline_row, cell_height }

@@ -26,8 +26,8 @@ pub type Breeder {
 }
   // The two alphabets differ in their pixels, and not just in their traits.
   claim @favorite.glyphs != @challenger.glyphs
-  // The challenger only strays beyond the step if nothing legible is that near.
-  claim is_near_enough(@challenger, @favorite, @locks, @taste.step())
+  // The challenger only strays beyond the limit if nothing legible is that near.
+  claim is_near_enough(@challenger, @favorite, @locks, @taste.limit())
   // They agree on each locked trait, and no action changes a trait that was locked when it began.
   claim @locks.allow(@favorite.genome, @challenger.genome)
   claim every method { (old @locks).allow((old @favorite).genome, @favorite.genome) }
@@ -81,7 +81,7 @@ const is_bold_different: Bool = bold_alphabet.glyphs != plain_alphabet.glyphs
 
 pub fn Breeder.new(seed: u64) -> Breeder {
   claim every which: Trait { not result.locks.has(which) }
-  claim result.taste.step() == 7
+  claim result.taste.limit() == 7
 
   // There's at least one variation to find.
   prove is_bold_different
@@ -96,7 +96,7 @@ pub fn Breeder.open(take font: Alphabet, seed: u64) -> Breeder {
     result.favorite == old font
       and result.history.size == 1
       and result.locks == Locks {}
-      and result.taste.step() == 3
+      and result.taste.limit() == 3
   }
 
   var nursery = Nursery.new()
@@ -109,14 +109,14 @@ fn start(take favorite: Alphabet, taste: Taste, seed: u64, take nursery: Nursery
 
   var seen = Seen.new(), rng = random.new(seed)
   challenger =
-    surely(search.challenger(favorite, Locks {}, taste.step(), edit seen, edit nursery, edit rng))
+    surely(search.challenger(favorite, Locks {}, taste.limit(), edit seen, edit nursery, edit rng))
   first = Generation { font: Frozen.of(favorite), taste }
   Breeder { favorite, challenger, taste, history: [first], seen, nursery, rng }
 }
 
 pub fn Breeder.pick(edit self, choice: Choice) {
   claim @favorite == if choice is :favorite { old @favorite } else { old @challenger }
-  claim @taste.step() <= (old @taste).step()
+  claim @taste.limit() <= (old @taste).limit()
   claim @taste == (old @taste).settled(choice)
 
   // Going straight back after a pick of B leaves the changes exactly as fine as they were.
@@ -134,7 +134,7 @@ pub fn Breeder.pick(edit self, choice: Choice) {
 
 // Goes back to large changes, for when the fine ones have stopped being interesting.
 pub fn Breeder.go_wild(edit self) {
-  claim @favorite == old @favorite and @taste.step() == 7
+  claim @favorite == old @favorite and @taste.limit() == 7
 
   @offer(@favorite, Taste.new())
 }
@@ -160,7 +160,7 @@ pub fn Breeder.lock(edit self, which: Trait) {
   adjusted = @challenger.genome.changed(which, @favorite.genome.get(which))
   proof genome.sharing_a_setting_is_no_further(@challenger.genome, @favorite.genome, which)
   @challenger = search.first_unlike([adjusted], @favorite, edit @nursery)
-    else search.challenger(@favorite, locks, @taste.step(), edit @seen, edit @nursery, edit @rng)
+    else search.challenger(@favorite, locks, @taste.limit(), edit @seen, edit @nursery, edit @rng)
     else fail NothingToVary {}
   @locks = locks
 }
@@ -173,10 +173,10 @@ pub fn Breeder.unlock(edit self, which: Trait) {
 
   @locks = @locks.changed(which, false)
 
-  // If the locks had left nothing legible within the step, there may be something now.
-  if @challenger.genome.distance(@favorite.genome) > @taste.step() {
+  // If the locks had left nothing legible within the limit, there may be something now.
+  if @challenger.genome.distance(@favorite.genome) > @taste.limit() {
     @challenger = surely(
-      search.challenger(@favorite, @locks, @taste.step(), edit @seen, edit @nursery, edit @rng)
+      search.challenger(@favorite, @locks, @taste.limit(), edit @seen, edit @nursery, edit @rng)
     )
   }
 }
@@ -198,13 +198,13 @@ pub fn Breeder.keep(edit self, index: Size) {
   }
 
   favorite = @favorite.keeping(index)
-  fresh = search.challenger(favorite, @locks, @taste.step(), edit @seen, edit @nursery, edit @rng)
+  fresh = search.challenger(favorite, @locks, @taste.limit(), edit @seen, edit @nursery, edit @rng)
     else fail NothingToVary {}
   adjusted = search.first_unlike([@challenger.genome], favorite, edit @nursery) else fresh
 
-  // If nothing was legible within the step, there may be something nearer now.
-  limit = max(@taste.step(), fresh.genome.distance(favorite.genome))
-  @challenger = if adjusted.genome.distance(favorite.genome) <= limit { adjusted } else { fresh }
+  // If nothing was legible within the limit, there may be something nearer now.
+  furthest = max(@taste.limit(), fresh.genome.distance(favorite.genome))
+  @challenger = if adjusted.genome.distance(favorite.genome) <= furthest { adjusted } else { fresh }
   @favorite = favorite
 }
 
@@ -336,7 +336,7 @@ fn Breeder.offer(edit self, take favorite: Alphabet, taste: Taste) {
   claim @favorite == favorite and @taste == taste
 
   @challenger =
-    surely(search.challenger(favorite, @locks, taste.step(), edit @seen, edit @nursery, edit @rng))
+    surely(search.challenger(favorite, @locks, taste.limit(), edit @seen, edit @nursery, edit @rng))
   if favorite.matches(@favorite) {
     @history[@history.size - 1].taste = taste
   } else {

@@ -1,7 +1,7 @@
 import ./glyph { Glyph }
 import ./helpers { index_of, kept_from }
 
-fn after_keeping(count: Int) -> Breeder {
+fn after_picks_of_a(count: Int) -> Breeder {
   var breeder = Breeder.new(1)
   for _ in 0..count { breeder.pick(:favorite) }
   breeder
@@ -39,10 +39,10 @@ test "a seed repeats its offers, and another makes different ones" {
 
 test "the alphabet that's picked becomes the favorite, and meets a new challenger" {
   before = Breeder.new(1)
-  var kept = copy before, swapped = copy before
-  kept.pick(:favorite)
+  var stayed = copy before, swapped = copy before
+  stayed.pick(:favorite)
   swapped.pick(:challenger)
-  expect kept.favorite == before.favorite and kept.challenger != before.challenger
+  expect stayed.favorite == before.favorite and stayed.challenger != before.challenger
   expect swapped.favorite == before.challenger and swapped.challenger != before.favorite
 }
 
@@ -59,7 +59,7 @@ test "changes get finer, in notches and in pixels" {
 }
 
 test "the finest changes are all shown before any comes round again" {
-  var breeder = after_keeping(12), shown = List<Genome>()
+  var breeder = after_picks_of_a(12), shown = List<Genome>()
   for _ in 0..14 {
     shown.push(breeder.challenger.genome)
     breeder.pick(:favorite)
@@ -103,7 +103,7 @@ test "B's pixels are those that have waited longest, of all that are within the 
       // The first B is whatever the locks left.
       if turn == 0 or other.glyphs == a.glyphs { continue }
       other_seen = last_seen.get(other.glyphs) else 0
-      if other.genome.distance(a.genome) <= breeder.taste.step() { expect b_seen <= other_seen }
+      if other.genome.distance(a.genome) <= breeder.taste.limit() { expect b_seen <= other_seen }
     }
 
     for shown in [a, b] { last_seen[shown.glyphs] = turn + 2 }
@@ -112,7 +112,7 @@ test "B's pixels are those that have waited longest, of all that are within the 
 }
 
 test "going wild keeps the favorite, and makes changes large again" {
-  var breeder = after_keeping(12)
+  var breeder = after_picks_of_a(12)
   breeder.go_wild()
   expect breeder.gap() == 7 and breeder.favorite.genome == genome.plain
 }
@@ -136,7 +136,7 @@ test "a lock changes just that trait of the challenger" {
 
 test "the last free trait can't be locked, and still gives offers" {
   free = each(Trait.all)
-  var breeder = after_keeping(12)
+  var breeder = after_picks_of_a(12)
   for which in Trait.all {
     if which != free { breeder.lock(which) }
   }
@@ -163,7 +163,7 @@ test "a lock is refused if the only variation left has characters that are too c
 }
 
 test "unlocking keeps a challenger that's within the limit" {
-  var breeder = after_keeping(each(0, 12))
+  var breeder = after_picks_of_a(each(0, 12))
   breeder.lock(:weight)
   before = breeder.challenger
   breeder.unlock(:weight)
@@ -173,18 +173,18 @@ test "unlocking keeps a challenger that's within the limit" {
 test "unlocking replaces a challenger that the locks had pushed beyond the limit" {
   low = genome.plain.changed(:height, 0).changed(:weight, 1).changed(:slant, 1)
   expect Alphabet.grow(low.changed(:height, 1)) fails _
-  var breeder = after_keeping(12)
+  var breeder = after_picks_of_a(12)
   breeder.adopt(low)
   for which in Trait.all {
     if which is not :height { breeder.lock(which) }
   }
 
-  expect breeder.taste.step() == 1 and breeder.gap() == 2
+  expect breeder.taste.limit() == 1 and breeder.gap() == 2
   breeder.unlock(:round)
   expect breeder.gap() == 1 and breeder.favorite.genome == low
 }
 
-test "going back restores an ancestor and its step, and can itself be undone" {
+test "going back restores an ancestor and its limit, and can itself be undone" {
   var breeder = Breeder.new(1)
   for _ in 0..8 { breeder.pick(:challenger) }
   latest = breeder.favorite
@@ -280,7 +280,7 @@ test "a keep or a lock that would leave nothing to vary is refused" {
 }
 
 test "B is chosen again if a keep leaves it just like A" {
-  var breeder = after_keeping(12)
+  var breeder = after_picks_of_a(12)
   while breeder.challenger.genome.get(:forms) == 0 { breeder.pick(:favorite) }
   breeder.keep_all("aimy0")
   expect breeder.challenger.genome.get(:forms) == 0 and breeder.gap() == 1
@@ -288,7 +288,7 @@ test "B is chosen again if a keep leaves it just like A" {
 
 test "B is chosen again if it's beyond the limit, and a keep makes a nearer variation legible" {
   low = genome.plain.changed(:height, 0).changed(:weight, 1).changed(:slant, 1)
-  var breeder = after_keeping(12)
+  var breeder = after_picks_of_a(12)
   breeder.adopt(low)
   breeder.lock_all_but([:height])
   for char in "abcdefghijklmnopqrstuvwyz0123456789".chars {

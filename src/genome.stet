@@ -18,7 +18,7 @@ pub const trait_count = 9
 // A position on each trait's scale, in the order of `Trait.all`.
 pub data Genome { settings: [Size; trait_count] }
 
-// Every session starts from this one.
+// A session starts from this one, unless it opens a file.
 pub const plain = Genome { settings: [1, 1, 0, 0, 1, 0, 1, 0, 0] }
 
 pub fn Genome.get(self, which: Trait) -> Size { @settings[Int(which)] }
@@ -55,18 +55,6 @@ pub fn Genome.distance(self, other: Genome) -> Int {
   claim terminates
 
   Trait.all.sum(which => (@get(which) - other.get(which)).abs())
-}
-
-// Lists the genomes that are one notch away.
-pub fn Genome.neighbors(self) -> List<Genome> {
-  var found = List<Genome>()
-  for which in Trait.all {
-    setting = @get(which)
-    if setting > 0 { found.push(@changed(which, setting - 1)) }
-    if setting + 1 < which.labels.size { found.push(@changed(which, setting + 1)) }
-  }
-
-  found
 }
 
 pub data Locks { is_locked: [Bool; trait_count] = [false; trait_count] }

@@ -25,21 +25,21 @@ pub proof fn one_varies_if_another_does(a: Alphabet, b: Alphabet, locks: Locks) 
   }
 }
 
-// It's within `step` notches of the favorite, or else no variation is nearer.
-pub spec fn is_near_enough(font: Alphabet, favorite: Alphabet, locks: Locks, step: Int) -> Bool {
+// It's within `limit` notches of the favorite, or else no variation is nearer.
+pub spec fn is_near_enough(font: Alphabet, favorite: Alphabet, locks: Locks, limit: Int) -> Bool {
   every other: Alphabet {
     if is_variation(other, favorite, locks) {
-      notches(font.genome, favorite.genome) <= max(step, notches(other.genome, favorite.genome))
+      notches(font.genome, favorite.genome) <= max(limit, notches(other.genome, favorite.genome))
     }
   }
 }
 
-// Finds an alphabet that looks different from the favorite. It's within `step` notches if any is,
+// Finds an alphabet that looks different from the favorite. It's within `limit` notches if any is,
 // and otherwise as near as can be. Of those, it has gone unseen longest, then changes most.
 pub fn challenger(
   favorite: Alphabet,
   locks: Locks,
-  step: Int,
+  limit: Int,
   edit seen: Seen,
   edit nursery: Nursery,
   edit rng: Rng,
@@ -49,7 +49,7 @@ pub fn challenger(
   }
 
   claim if result is some(found) { locks.allow(favorite.genome, found.genome) }
-  claim if result is some(found) { is_near_enough(found, favorite, locks, step) }
+  claim if result is some(found) { is_near_enough(found, favorite, locks, limit) }
   claim every other: Alphabet {
     if is_variation(other, favorite, locks) { result is not none }
   }
@@ -58,13 +58,13 @@ pub fn challenger(
   rng.shuffle(edit candidates)
   candidates.sort_by(candidate => {
     distance = candidate.distance(favorite.genome)
-    (max(distance, step), -distance)
+    (max(distance, limit), -distance)
   })
 
   // The near ones come first, and no variation is missing.
   prove every i in 0..candidates.size {
     every j in 0..i + 1 {
-      notches(candidates[j], favorite.genome) <= max(step, notches(candidates[i], favorite.genome))
+      notches(candidates[j], favorite.genome) <= max(limit, notches(candidates[i], favorite.genome))
     }
   }
 
@@ -75,11 +75,12 @@ pub fn challenger(
   var best = try first_unlike(candidates, favorite, edit nursery)
   seen.start_search(favorite.kept)
   var best_pick = seen.last_pick(best)
-  limit = max(step, best.genome.distance(favorite.genome))
+  furthest = max(limit, best.genome.distance(favorite.genome))
   for candidate in candidates {
-    invariant is_variation(best, favorite, locks) and notches(best.genome, favorite.genome) <= limit
+    invariant is_variation(best, favorite, locks)
+      and notches(best.genome, favorite.genome) <= furthest
 
-    if best_pick == 0 or candidate.distance(favorite.genome) > limit { break }
+    if best_pick == 0 or candidate.distance(favorite.genome) > furthest { break }
     if nursery.is_written_off(candidate, favorite.kept) { continue }
     if seen.quick_last_pick(candidate) is some(known) and known >= best_pick { continue }
     grown = first_unlike([candidate], favorite, edit nursery) else continue

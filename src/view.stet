@@ -9,7 +9,7 @@ import ./glyph { cell_width }
 import ./kept { Kept }
 import ./skeleton { characters }
 import ./specimen { Sheet, Telltale, line_rows }
-import ./taste { wildest_step }
+import ./taste { wildest_limit }
 
 const muted = Style { dim: true }
 const locked = Style { color: :magenta, reverse: true }
@@ -139,12 +139,12 @@ fn status_line(state: App) {
     return ui.label(message, style: Style { ..changed, bold: true })
   }
 
-  step = state.breeder.taste.step()
+  limit = state.breeder.taste.limit()
   ui.row(() => {
     ui.label("Breed a Pixel Alphabet", style: Style { bold: true })
     ui.spacer()
     ui.label(
-      "generation {state.breeder.history.size}   changes: fine {"●".repeat(step)}{"○".repeat(wildest_step - step)} wild"
+      "generation {state.breeder.history.size}   changes: fine {"●".repeat(limit)}{"○".repeat(wildest_limit - limit)} wild"
     )
   })
 }

@@ -63,14 +63,14 @@ test "if a lock and a kept character are both in the way, the title names the lo
   expect screen.lines()[22] == "kept: m"
 }
 
-test "Enter brings back the pixels that the preview showed, and that generation's step" {
+test "Enter brings back the pixels that the preview showed, and that generation's limit" {
   (locks, index) = (each("", "23", "1678"), each(0..6))
   var player = Player.new(seed: 7)
   preview = player.press("bbbbbbaaaa{locks}h{up.repeat(5 - index)}")
   _ = player.press("\r")
   font = player.state.breeder.favorite
   expect read_back(preview, "─ Generation {index + 1}", font, line_count: 2) == "glyphs\n1il 0o8"
-  expect player.state.breeder.taste.step() == 7 - index / 4
+  expect player.state.breeder.taste.limit() == 7 - index / 4
 }
 
 test "an ancestor comes back with its locks, its characters apart, and as the preview showed" {
@@ -112,21 +112,21 @@ test "undoing a pick of B brings back the limit that she had settled to, or made
   _ = player.press("b{"a".repeat(12)}{wild}bh\r")
   now = player.state.breeder
   expect now.history.size == 4 and now.favorite.glyphs == now.history[1].font.glyphs
-  expect now.taste.step() == limit
+  expect now.taste.limit() == limit
 }
 
 test "going back restores the limit's progress toward its next fall" {
   var player = Player.new()
   for (keys, limit) in [("baaa", 6), ("b", 5), ("h\r", 6), ("b", 5)] {
     _ = player.press(keys)
-    expect player.state.breeder.taste.step() == limit
+    expect player.state.breeder.taste.limit() == limit
   }
 }
 
 test "Enter on the present generation leaves the limit alone" {
   var player = Player.new()
   _ = player.press("aaaah\r")
-  expect player.state.breeder.history.size == 1 and player.state.breeder.taste.step() == 5
+  expect player.state.breeder.history.size == 1 and player.state.breeder.taste.limit() == 5
 }
 
 test "in a long session, going back restores her taste as it was when she left that generation" {

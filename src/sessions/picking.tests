@@ -30,7 +30,7 @@ test "the screen names the traits, and shows how fine the changes are" {
   expect player.press("w").contains("fine ●●●●●●● wild")
 }
 
-test "a keeps the upper specimen, and b moves the lower one up" {
+test "a picks the upper specimen, and b moves the lower one up" {
   var player = Player.new()
   _ = player.press("a")
   expect player.state.breeder.favorite.genome == genome.plain

@@ -99,7 +99,7 @@ test "q quits at once if nothing has been picked with b since the last save" {
   expect player.session.has_quit()
 }
 
-test "keeping an unsaved A, or going back to one, isn't a pick to ask about" {
+test "picking an unsaved A again, or going back to one, isn't a pick to ask about" {
   var player = Player.new(seed: 7)
   _ = player.press("bbs")
   player.go_back_to(2)
