@@ -24,9 +24,9 @@ pub type App {
   pub draft: Text? = none,
   // Which part of the sample text A and B show.
   pub readonly page: Size = 0,
-  // Whether she has gone on to what the telltale pushed off that page. It's not counted in `page`,
-  // since it comes and goes with B, and a pick mustn't turn to another part of the text.
-  pub is_on_overflow: Bool = false,
+  // Whether she has gone on to what the changed character pushed off that page. It's not counted in
+  // `page`, since it comes and goes with B, and a pick mustn't turn to another part of the text.
+  pub is_on_extra_page: Bool = false,
   // This is none unless she's looking through the history.
   pub browsing: Browsing? = none,
   // Whether k is waiting for its character.
@@ -69,7 +69,7 @@ pub fn App.pick(edit self, choice: Choice) {
     == (old @has_unsaved_picks or (choice is :challenger and not @is_saved(picked)))
 
   @breeder.pick(choice)
-  @is_on_overflow = false
+  @is_on_extra_page = false
   if choice is :challenger and @has_unsaved_favorite() { @has_unsaved_picks = true }
 }
 
@@ -138,12 +138,12 @@ pub fn App.set_text(edit self, take text: Text) {
   @text = if text.is_blank() { none } else { text }
   @draft = none
   @page = 0
-  @is_on_overflow = false
+  @is_on_extra_page = false
 }
 
 pub fn App.turn_page(edit self) {
   @page += 1
-  @is_on_overflow = false
+  @is_on_extra_page = false
 }
 
 // Starts at the favorite's parent, if it has one.
@@ -162,7 +162,7 @@ pub fn App.go_back(edit self, index: Size, take revived: Alphabet) {
   @breeder.go_back(index, revived)
   if @is_new_mixture(generations) { @has_unsaved_picks = true }
   @browsing = none
-  @is_on_overflow = false
+  @is_on_extra_page = false
   @notice = "Went back to generation {index + 1}."
 }
 

@@ -15,15 +15,15 @@ pub const sample =
 pub type Place = Size
 
 // What a specimen shows at one time.
-pub data Sheet { start: Place, lines: List<Text>, telltale: Telltale? = none }
+pub data Sheet { start: Place, lines: List<Text>, changed: ChangedCharacter? = none }
 
 // A character in which A and B differ. It isn't part of the text, and takes this line's last cell.
-pub data Telltale { char: Char, line: Size = 0 }
+pub data ChangedCharacter { char: Char, line: Size = 0 }
 
-// All of it is within these cells and lines, and the telltale covers none of the text.
+// All of it is within these cells and lines, and the changed character covers none of the text.
 pub spec fn Sheet.fits(self, cells: Int, line_count: Int) -> Bool {
   lines_fit(@lines, cells, line_count)
-    and if @telltale is some(shown) {
+    and if @changed is some(shown) {
       shown.line < line_count and (shown.line >= @lines.size or @lines[shown.line].size < cells)
     }
 }
@@ -33,7 +33,7 @@ pub spec fn lines_fit(lines: [Text], cells: Int, line_count: Int) -> Bool {
 }
 
 pub spec fn Sheet.tells_apart(self, a: Alphabet, b: Alphabet) -> Bool {
-  if @telltale is some(shown) { return a.glyph(shown.char) != b.glyph(shown.char) }
+  if @changed is some(shown) { return a.glyph(shown.char) != b.glyph(shown.char) }
   has_difference(@lines, a, b)
 }
 
@@ -130,7 +130,7 @@ pub fn page(text: Str, number: Size, cells: Int, line_count: Int) -> Sheet {
   require cells >= 1 and line_count >= 1
   spec lines = wrap(text, cells)
   claim result.lines == nth_page(lines, number % lines.size.ceil_div(line_count), line_count)
-  claim lines_fit(result.lines, cells, line_count) and result.telltale is none
+  claim lines_fit(result.lines, cells, line_count) and result.changed is none
   claim result.start
     == letters_in(first_pages(lines, number % lines.size.ceil_div(line_count), line_count)).size
 
@@ -154,18 +154,18 @@ pub fn page_holding(text: Str, place: Place, cells: Int, line_count: Int) -> Siz
   panic("that place isn't in the text")
 }
 
-// Lays out a page of the built-in sample, which always has the telltale beside it.
+// Lays out a page of the built-in sample, which always has the changed character beside it.
 pub fn sample_sheet(number: Size, a: Alphabet, b: Alphabet, cells: Int, line_count: Int) -> Sheet {
   require cells >= 2 and line_count >= 1
-  claim result.fits(cells, line_count) and result.telltale is not none
+  claim result.fits(cells, line_count) and result.changed is not none
   claim if a.glyphs != b.glyphs { result.tells_apart(a, b) }
 
   shown = page(sample, number, cells - 1, line_count)
-  Sheet { ..shown, telltale: Telltale { char: telltale(a, b) } }
+  Sheet { ..shown, changed: ChangedCharacter { char: most_changed(a, b) } }
 }
 
-// Lays out a page of her own text, which only has the telltale if it would otherwise look the same
-// in both alphabets. If the page is full, that pushes its end to a second sheet, the overflow.
+// Lays out a page of her own text, which only has the changed character if it would otherwise look
+// the same in both alphabets. If the page is full, that pushes its end to an extra page.
 pub fn own_sheets(
   whole: Sheet,
   a: Alphabet,
@@ -175,7 +175,7 @@ pub fn own_sheets(
 ) -> (Sheet, Sheet?) {
   require cells >= 2 and line_count >= 1
   proved require lines_fit(whole.lines, cells, line_count)
-  spec sheets = if result.1 is some(overflow) { [result.0, overflow] } else { [result.0] }
+  spec sheets = if result.1 is some(extra) { [result.0, extra] } else { [result.0] }
   claim every sheet in sheets { sheet.fits(cells, line_count) }
   claim if a.glyphs != b.glyphs {
     every sheet in sheets { sheet.tells_apart(a, b) }
@@ -183,13 +183,11 @@ pub fn own_sheets(
 
   claim sheets.flat_map(sheet => letters_in(sheet.lines)) == letters_in(whole.lines)
   claim result.0.start == whole.start
-  claim if result.1 is some(overflow) {
-    overflow.start == whole.start + letters_in(result.0.lines).size
-  }
+  claim if result.1 is some(extra) { extra.start == whole.start + letters_in(result.0.lines).size }
 
   // The text gives up no more room than it has to.
   spec is_full = whole.lines.size == line_count and every line in whole.lines { line.size == cells }
-  claim (result.0.telltale is none) == has_difference(whole.lines, a, b)
+  claim (result.0.changed is none) == has_difference(whole.lines, a, b)
   claim if has_difference(whole.lines, a, b) or not is_full {
     result.0.lines == whole.lines and result.1 is none
   }
@@ -199,10 +197,10 @@ pub fn own_sheets(
     return (Sheet { start, lines }, none)
   }
 
-  char = telltale(a, b)
+  char = most_changed(a, b)
   free = lines.find_where(line => line.size < cells) else lines.size
   if free < line_count {
-    return (Sheet { start, lines, telltale: Telltale { char, line: free } }, none)
+    return (Sheet { start, lines, changed: ChangedCharacter { char, line: free } }, none)
   }
 
   last = lines.size - 1
@@ -210,11 +208,11 @@ pub fn own_sheets(
   shortened = Sheet {
     start,
     lines: lines[..last] + [rest],
-    telltale: Telltale { char, line: last },
+    changed: ChangedCharacter { char, line: last },
   }
 
   cut = start + count_letters(shortened.lines)
-  (shortened, Sheet { start: cut, lines: [end], telltale: Telltale { char } })
+  (shortened, Sheet { start: cut, lines: [end], changed: ChangedCharacter { char } })
 }
 
 // Splits off a line's last word, or its last letter if it's all one word.
@@ -228,7 +226,7 @@ fn cut_end(line: Str) -> (Text, Text) {
 
 // Returns the character in which two alphabets differ most. A fine change may miss all of the text
 // that fits on the screen, so this one is shown beside it.
-pub fn telltale(a: Alphabet, b: Alphabet) -> Char {
+pub fn most_changed(a: Alphabet, b: Alphabet) -> Char {
   claim if a.glyphs != b.glyphs { a.glyph(result) != b.glyph(result) }
 
   var best = 0, most = -1

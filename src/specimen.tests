@@ -18,9 +18,9 @@ test "the pages show every character, however small they are" {
   expect characters.all(char => shown.contains("{char}"))
 }
 
-test "the telltale is a character that has changed" {
+test "the changed character is one in which the alphabets differ" {
   book = Alphabet.grow(plain)
-  expect telltale(book, Alphabet.grow(plain.changed(:forms, 1))) == 'y'
+  expect most_changed(book, Alphabet.grow(plain.changed(:forms, 1))) == 'y'
 }
 
 test "each block character holds two pixels, and a space takes a cell" {

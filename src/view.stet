@@ -8,14 +8,14 @@ import ./genome { Genome, Locks, Trait }
 import ./glyph { cell_width }
 import ./kept { Kept }
 import ./skeleton { characters }
-import ./specimen { Sheet, Telltale, line_rows }
+import ./specimen { Sheet, ChangedCharacter, line_rows }
 import ./taste { wildest_limit }
 
 const muted = Style { dim: true }
 const locked = Style { color: :magenta, reverse: true }
-const changed = Style { color: :yellow }
+const highlighted = Style { color: :yellow }
 
-// A specimen needs a title and a line of text, with one character beside the telltale.
+// A specimen needs a title and a line of text, with one character beside the changed character.
 const min_specimen_rows = 1 + line_rows
 const min_specimen_columns = 2 * cell_width
 
@@ -136,7 +136,7 @@ fn status_line(state: App) {
   if state.draft is some(draft) { return draft_line(draft) }
   message: Str = if state.is_asking_character { keep_question } else { state.notice }
   if not message.is_empty() {
-    return ui.label(message, style: Style { ..changed, bold: true })
+    return ui.label(message, style: Style { ..highlighted, bold: true })
   }
 
   limit = state.breeder.taste.limit()
@@ -154,7 +154,7 @@ fn draft_line(draft: Str) {
   ui.canvas(height: :fixed(1), (edit frame) => {
     line = "{text_prompt}{draft}"
     cursor = min(line.size, frame.columns - 1)
-    frame.put(cursor - line.size, 0, line, Style { ..changed, bold: true })
+    frame.put(cursor - line.size, 0, line, Style { ..highlighted, bold: true })
     frame.put(text_prompt.size + max_text_size + 2, 0, "Enter sets it, Esc cancels", muted)
     frame.cursor = (cursor, 0)
   })
@@ -183,7 +183,7 @@ fn choosing(edit state: App) {
     // Even with no room for them, the history needs a page of A's and B's to open at.
     (cells, line_count) =
       text_area(max(columns, min_specimen_columns), max(height, min_specimen_rows))
-    (sheet, is_overflow_next) = current_sheet(state, cells, line_count)
+    (sheet, is_extra_page_next) = current_sheet(state, cells, line_count)
     place = sheet.start
 
     // She can't pick here, since a cropped pair might look the same.
@@ -194,7 +194,7 @@ fn choosing(edit state: App) {
     show_specimen("A  your favorite", a, sheet, columns, height)
     show_specimen("B  a variation", b, sheet, columns, height)
     if lists_kept { kept_line(a.kept) }
-    if is_overflow_next and ui.is_pressed(:char(' ')) { state.is_on_overflow = true }
+    if is_extra_page_next and ui.is_pressed(:char(' ')) { state.is_on_extra_page = true }
     (picks_a, picks_b) = (ui.is_pressed(:char('a')), ui.is_pressed(:char('b')))
     if picks_a or picks_b {
       state.pick(if picks_a { :favorite } else { :challenger })
@@ -216,7 +216,7 @@ fn choosing(edit state: App) {
   )
 }
 
-// Returns what A and B show, and whether Space goes on to this page's overflow.
+// Returns what A and B show, and whether Space goes on to this page's extra page.
 fn current_sheet(state: App, cells: Int, line_count: Int) -> (Sheet, Bool) {
   require cells >= 2 and line_count >= 1
   claim result.0.fits(cells, line_count)
@@ -227,8 +227,8 @@ fn current_sheet(state: App, cells: Int, line_count: Int) -> (Sheet, Bool) {
   text = state.text else return (specimen.sample_sheet(state.page, a, b, cells, line_count), false)
   whole = specimen.page(text, state.page, cells, line_count)
   match specimen.own_sheets(whole, a, b, cells, line_count) {
-    (_, some(overflow)) if state.is_on_overflow => (overflow, false)
-    (first, overflow) => (first, overflow is not none)
+    (_, some(extra)) if state.is_on_extra_page => (extra, false)
+    (first, extra) => (first, extra is not none)
   }
 }
 
@@ -243,9 +243,9 @@ fn browsing(edit state: App, at: Browsing) {
     any show_specimen(_, font, _, _, height) returned _ { font == ancestor and height >= 9 }
   }
 
-  // A and B stay on their page, except that going back leaves its overflow, as a pick does.
+  // A and B stay on their page, except that going back leaves its extra page, as a pick does.
   claim state.page == (old state).page
-  claim state.is_on_overflow == ((old state).is_on_overflow and App.go_back never called)
+  claim state.is_on_extra_page == ((old state).is_on_extra_page and App.go_back never called)
 
   index = at.selected
   revived = state.revived(index)
@@ -255,7 +255,7 @@ fn browsing(edit state: App, at: Browsing) {
     preview_rows = rows
     if columns < min_specimen_columns or rows < min_specimen_rows { return ui.text(no_preview) }
 
-    font = revived else return ui.text("This generation can't come back", style: changed)
+    font = revived else return ui.text("This generation can't come back", style: highlighted)
     title = "Generation {index + 1}{caveat(font, history[index].font, state.breeder.locks)}"
     (cells, line_count) = text_area(columns, rows)
     text = state.text else specimen.sample
@@ -318,12 +318,12 @@ fn paint_specimen(edit frame: Frame, title: Str, font: Alphabet, sheet: Sheet) {
     }
   }
 
-  // Given room, the telltale is drawn, and nothing is drawn over it.
-  claim if sheet.telltale is some(telltale) and old frame.columns >= 20 and old frame.rows >= 9 {
-    put_telltale(font: font, telltale: telltale) called
+  // Given room, the changed character is drawn, and nothing is drawn over it.
+  claim if sheet.changed is some(changed) and old frame.columns >= 20 and old frame.rows >= 9 {
+    put_changed(font: font, changed: changed) called
   }
 
-  claim after put_telltale returned _ { Frame.put never called }
+  claim after put_changed returned _ { Frame.put never called }
 
   (columns, rows) = (frame.columns, frame.rows)
   frame.put(0, 0, "─".repeat(columns), muted)
@@ -334,27 +334,27 @@ fn paint_specimen(edit frame: Frame, title: Str, font: Alphabet, sheet: Sheet) {
     specimen.typeset(edit frame, font, line, 0, 1 + i * line_rows, Style {})
   }
 
-  if sheet.telltale is some(telltale) { put_telltale(edit frame, font, telltale) }
+  if sheet.changed is some(changed) { put_changed(edit frame, font, changed) }
 }
 
 // It takes its line's last whole cell.
-fn put_telltale(edit frame: Frame, font: Alphabet, telltale: Telltale) {
+fn put_changed(edit frame: Frame, font: Alphabet, changed: ChangedCharacter) {
   proved require frame.columns >= 10 and frame.rows >= 9
-  claim if font.glyph(telltale.char) is some(own) {
+  claim if font.glyph(changed.char) is some(own) {
     last specimen.put_glyph(_, drawn, left, top, _) returned _
       and drawn == own
       and 0 <= left <= old frame.columns - 10
       and left == (old frame.columns / 10 - 1) * 10
-      and top == 1 + 8 * telltale.line
-      and if telltale.line < (old frame.rows - 1) / 8 { top <= old frame.rows - 8 }
+      and top == 1 + 8 * changed.line
+      and if changed.line < (old frame.rows - 1) / 8 { top <= old frame.rows - 8 }
   }
 
   claim after specimen.put_glyph returned _ { Frame.put never called }
 
   column = (frame.columns / cell_width - 1) * cell_width
-  frame.put(column, 0, if telltale.line == 0 { " changed " } else { " changed ↓" }, changed)
-  if font.glyph(telltale.char) is some(drawn) {
-    specimen.put_glyph(edit frame, drawn, column, 1 + telltale.line * line_rows, changed)
+  frame.put(column, 0, if changed.line == 0 { " changed " } else { " changed ↓" }, highlighted)
+  if font.glyph(changed.char) is some(drawn) {
+    specimen.put_glyph(edit frame, drawn, column, 1 + changed.line * line_rows, highlighted)
   }
 }
 
@@ -386,7 +386,7 @@ fn trait_row(name: Str, traits: Genome, favorite: Genome) {
   ui.row(gap: 1, () => {
     ui.label(name, width: :fixed(row_name_width))
     for which in Trait.all {
-      style = if traits.get(which) == favorite.get(which) { Style {} } else { changed }
+      style = if traits.get(which) == favorite.get(which) { Style {} } else { highlighted }
       ui.label(traits.label(which), style: style, width: :fixed(column_width(which)))
     }
   })

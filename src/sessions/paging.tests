@@ -16,9 +16,9 @@ fn Player.letters_shown(self, screen: Str, title: Str, font: Alphabet, line_coun
   (a, b) = (@state.breeder.favorite, @state.breeder.challenger)
   chars = read_back(screen, title, font, line_count).char_list().filter(char => not char.is_space())
   alike = chars.filter(char => a.glyph(char) == b.glyph(char))
-  has_telltale = screen.contains(" changed ")
-  expect if has_telltale { alike.size == chars.size - 1 } else { alike.size < chars.size }
-  (if has_telltale { alike } else { chars }).map(char => "{char}").join("")
+  has_changed = screen.contains(" changed ")
+  expect if has_changed { alike.size == chars.size - 1 } else { alike.size < chars.size }
+  (if has_changed { alike } else { chars }).map(char => "{char}").join("")
 }
 
 test "Space turns the page, and leaves the alphabets alone" {

@@ -16,7 +16,7 @@ test "each specimen reads back as its own alphabet's pixels, with the changed ch
     (a, b) = (player.state.breeder.favorite, player.state.breeder.challenger)
     cells = columns / 10 - 1
     var lines = specimen.page(specimen.sample, player.state.page, cells, line_count).lines
-    lines[0] = "{lines[0].pad_end(cells)}{specimen.telltale(a, b)}"
+    lines[0] = "{lines[0].pad_end(cells)}{specimen.most_changed(a, b)}"
     for (title, font) in [("─ A", a), ("─ B", b)] {
       expect read_back(screen, title, font, line_count) == lines.join("\n")
     }

@@ -40,7 +40,7 @@ fn Player.expect_previews_to_follow(edit self, text: Str, line_count: Int, previ
     var returner = copy self
     _ = returner.press("\r")
     expect returner.state.page == picker.state.page
-    expect returner.state.is_on_overflow == picker.state.is_on_overflow
+    expect returner.state.is_on_extra_page == picker.state.is_on_extra_page
     expect @press(escape) == screen
 
     place += count_letters(read_back(screen, "─ A", a, line_count))
