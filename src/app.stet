@@ -3,8 +3,8 @@ import ./alphabet { Alphabet, Flaw }
 import ./breeder { Breeder, Generation }
 import ./genome { Trait }
 import ./grids
+import ./pages { Place }
 import ./skeleton { characters }
-import ./specimen { Place }
 import ./taste { Choice }
 
 // Where she is in the history.

@@ -3,12 +3,14 @@ import extra/term_ui as ui
 import extra/tui { Event, Frame, Style }
 import ./alphabet { Alphabet }
 import ./app { App, Browsing }
+import ./blocks { line_rows }
 import ./breeder { Breeder }
 import ./genome { Genome, Locks, Trait }
 import ./glyph { cell_width }
 import ./kept { Kept }
+import ./pages
+import ./sheets { ChangedCharacter, Sheet }
 import ./skeleton { characters }
-import ./specimen { Sheet, ChangedCharacter, line_rows }
 import ./taste { wildest_limit }
 
 const muted = Style { dim: true }
@@ -184,7 +186,7 @@ fn choosing(edit state: App) {
     (cells, line_count) =
       text_area(max(columns, min_specimen_columns), max(height, min_specimen_rows))
     (sheet, is_extra_page_next) = current_sheet(state, cells, line_count)
-    place = sheet.start
+    place = sheet.page.start
 
     // She can't pick here, since a cropped pair might look the same.
     if columns < min_specimen_columns or rows < 2 * min_specimen_rows {
@@ -224,9 +226,9 @@ fn current_sheet(state: App, cells: Int, line_count: Int) -> (Sheet, Bool) {
 
   a = state.breeder.favorite
   b = state.breeder.challenger
-  text = state.text else return (specimen.sample_sheet(state.page, a, b, cells, line_count), false)
-  whole = specimen.page(text, state.page, cells, line_count)
-  match specimen.own_sheets(whole, a, b, cells, line_count) {
+  text = state.text else return (sheets.sample_sheet(state.page, a, b, cells, line_count), false)
+  whole = pages.page(text, state.page, cells, line_count)
+  match sheets.own_sheets(whole, a, b, cells, line_count) {
     (_, some(extra)) if state.is_on_extra_page => (extra, false)
     (first, extra) => (first, extra is not none)
   }
@@ -258,9 +260,10 @@ fn browsing(edit state: App, at: Browsing) {
     font = revived else return ui.text("This generation can't come back", style: highlighted)
     title = "Generation {index + 1}{caveat(font, history[index].font, state.breeder.locks)}"
     (cells, line_count) = text_area(columns, rows)
-    text = state.text else specimen.sample
-    number = specimen.page_holding(text, at.place, cells, line_count) + at.pages_turned
-    show_specimen(title, font, specimen.page(text, number, cells, line_count), columns, rows)
+    text = state.text else sheets.sample
+    number = pages.page_holding(text, at.place, cells, line_count) + at.pages_turned
+    page = pages.page(text, number, cells, line_count)
+    show_specimen(title, font, Sheet { page }, columns, rows)
     is_previewed = true
   })
 
@@ -307,12 +310,12 @@ fn show_specimen(title: Str, font: Alphabet, sheet: Sheet, columns: Size, rows: 
 }
 
 fn paint_specimen(edit frame: Frame, title: Str, font: Alphabet, sheet: Sheet) {
-  claim before specimen.typeset(_, set_in, _, _, _, _) { set_in == font }
+  claim before blocks.typeset(_, set_in, _, _, _, _) { set_in == font }
 
   // Given room, each line is set in its own rows.
   claim if old frame.columns >= 20 and old frame.rows >= 9 {
-    every i, line in sheet.lines {
-      any specimen.typeset(_, _, text, left, top, _) returned _ {
+    every i, line in sheet.page.lines {
+      any blocks.typeset(_, _, text, left, top, _) returned _ {
         text == line and left == 0 and top == 1 + 8 * i
       }
     }
@@ -330,8 +333,8 @@ fn paint_specimen(edit frame: Frame, title: Str, font: Alphabet, sheet: Sheet) {
   frame.put(1, 0, " {title} ", Style { color: :cyan, bold: true })
   if columns < min_specimen_columns or rows < min_specimen_rows { return }
 
-  for i, line in sheet.lines {
-    specimen.typeset(edit frame, font, line, 0, 1 + i * line_rows, Style {})
+  for i, line in sheet.page.lines {
+    blocks.typeset(edit frame, font, line, 0, 1 + i * line_rows, Style {})
   }
 
   if sheet.changed is some(changed) { put_changed(edit frame, font, changed) }
@@ -341,7 +344,7 @@ fn paint_specimen(edit frame: Frame, title: Str, font: Alphabet, sheet: Sheet) {
 fn put_changed(edit frame: Frame, font: Alphabet, changed: ChangedCharacter) {
   proved require frame.columns >= 10 and frame.rows >= 9
   claim if font.glyph(changed.char) is some(own) {
-    last specimen.put_glyph(_, drawn, left, top, _) returned _
+    last blocks.put_glyph(_, drawn, left, top, _) returned _
       and drawn == own
       and 0 <= left <= old frame.columns - 10
       and left == (old frame.columns / 10 - 1) * 10
@@ -349,12 +352,12 @@ fn put_changed(edit frame: Frame, font: Alphabet, changed: ChangedCharacter) {
       and if changed.line < (old frame.rows - 1) / 8 { top <= old frame.rows - 8 }
   }
 
-  claim after specimen.put_glyph returned _ { Frame.put never called }
+  claim after blocks.put_glyph returned _ { Frame.put never called }
 
   column = (frame.columns / cell_width - 1) * cell_width
   frame.put(column, 0, if changed.line == 0 { " changed " } else { " changed ↓" }, highlighted)
   if font.glyph(changed.char) is some(drawn) {
-    specimen.put_glyph(edit frame, drawn, column, 1 + changed.line * line_rows, highlighted)
+    blocks.put_glyph(edit frame, drawn, column, 1 + changed.line * line_rows, highlighted)
   }
 }
 

@@ -3,7 +3,7 @@ import random
 import system { FakeDisk }
 import /src/alphabet { Alphabet }
 import /src/genome
-import /src/specimen
+import /src/sheets
 import ./player { Player, escape, keeping, random_text, text_mixes, up }
 import ./reading { read_back }
 
@@ -168,7 +168,7 @@ test "from every page of any text, the history opens at the same place and leave
 
   // Kept letters make for extra pages, and locks make the picks quick. The x clears the notice.
   _ = player.press("{keeping("abc")}124567x")
-  player.expect_previews_to_follow(specimen.sample, line_count, preview_lines)
+  player.expect_previews_to_follow(sheets.sample, line_count, preview_lines)
   for mix in text_mixes {
     text = random_text(mix, 20 + rng.below(20), edit rng)
     _ = player.press("t{text}\r")

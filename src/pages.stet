@@ -1,0 +1,131 @@
+// Breaks any text into lines and pages.
+
+// How many of a text's letters and digits come before some point, however it's broken into lines.
+pub type Place = Size
+
+pub data Page { start: Place, lines: List<Text> }
+
+pub spec fn lines_fit(lines: [Text], cells: Int, line_count: Int) -> Bool {
+  lines.size <= line_count and every line in lines { line.size <= cells }
+}
+
+// A text's letters and digits, in order.
+pub spec fn letters(text: [u8]) -> [u8] { text.filter(byte => byte is 'a'..='z' | '0'..='9') }
+
+pub spec fn letters_in(lines: [Text]) -> [u8] { lines.flat_map(line => letters(line.bytes)) }
+
+pub fn count_letters(lines: [Text]) -> Size {
+  claim result == letters_in(lines).size
+
+  lines.sum(line => line.bytes.count(byte => byte is 'a'..='z' | '0'..='9'))
+}
+
+// Breaks a text into lines. A word is only split if it's longer than a line.
+fn wrap(text: Str, cells: Int) -> List<Text> {
+  require cells >= 1
+  claim letters_in(result) == letters(text.bytes)
+  claim every line in result { line.size <= cells }
+
+  var found = List<Text>()
+  proof words_have_the_letters(text.bytes)
+  for word in text.words() {
+    invariant every line in found { line.size <= cells }
+    invariant letters_in(found) + _rest.remaining().flat_map(next => letters(next))
+      == letters(text.bytes)
+
+    spec earlier = letters_in(found)
+    for start in 0..word.size by cells {
+      invariant every line in found { line.size <= cells }
+
+      piece = word[start..min(start + cells, word.size)]
+      add_piece(edit found, piece, cells)
+    }
+
+    prove letters_in(found) == earlier + letters(word.bytes)
+  }
+
+  found
+}
+
+// It goes on the last line if there's room, and otherwise starts a new one.
+fn add_piece(edit lines: List<Text>, piece: Str, cells: Int) {
+  claim letters_in(lines) == letters_in(old lines) + letters(piece.bytes)
+
+  if edit lines.last() is some(line) and line.size + 1 + piece.size <= cells {
+    line.add(" {piece}")
+    spec last = lines.size - 1
+    spec above = (old lines)[..last]
+    prove old lines == above + [(old lines)[last]] and lines == above + [lines[last]]
+  } else {
+    lines.push(piece)
+  }
+}
+
+proof fn words_have_the_letters(text: [u8]) {
+  decreases text.size
+  claim text.word_list().flat_map(word => letters(word)) == letters(text)
+
+  start = text.word_start(0)
+  if start < text.size {
+    end = text.word_end(start + 1)
+    words_have_the_letters(text[end..])
+  }
+}
+
+spec fn nth_page(lines: [Text], number: Int, line_count: Int) -> [Text] {
+  require number >= 0 and line_count >= 1
+
+  lines[min(number * line_count, lines.size)..min((number + 1) * line_count, lines.size)]
+}
+
+// One round of pages has every line, in order.
+pub proof fn pages_have_every_line(lines: [Text], line_count: Int) {
+  require line_count >= 1
+  claim first_pages(lines, lines.size.ceil_div(line_count), line_count) == lines
+}
+
+spec fn first_pages(lines: [Text], count: Int, line_count: Int) -> [Text] {
+  require count >= 0 and line_count >= 1
+  claim result == lines[..min(count * line_count, lines.size)]
+
+  if count == 0 { return [] }
+  first_pages(lines, count - 1, line_count) + nth_page(lines, count - 1, line_count)
+}
+
+// Returns one screenful of a text that isn't blank. After the last page comes the first again.
+pub fn page(text: Str, number: Size, cells: Int, line_count: Int) -> Page {
+  require cells >= 1 and line_count >= 1
+  spec lines = wrap(text, cells)
+  claim result.lines == nth_page(lines, number % lines.size.ceil_div(line_count), line_count)
+  claim lines_fit(result.lines, cells, line_count)
+  claim result.start
+    == letters_in(first_pages(lines, number % lines.size.ceil_div(line_count), line_count)).size
+
+  all = wrap(text, cells)
+  first = number % all.size.ceil_div(line_count) * line_count
+  Page { start: count_letters(all[..first]), lines: all[first..].first_items(line_count) }
+}
+
+// Returns the number of the page that holds this place.
+pub fn page_holding(text: Str, place: Place, cells: Int, line_count: Int) -> Size {
+  require cells >= 1 and line_count >= 1
+  spec lines = wrap(text, cells)
+  claim letters_in(first_pages(lines, result, line_count)).size <= place
+  claim place < letters_in(first_pages(lines, result + 1, line_count)).size
+
+  all = wrap(text, cells)
+  for number in 0..all.size.ceil_div(line_count) {
+    if place < count_letters(all.first_items((number + 1) * line_count)) { return number }
+  }
+
+  panic("that place isn't in the text")
+}
+
+// Splits off a line's last word, or its last letter if it's all one word.
+pub fn cut_end(line: Str) -> (Text, Text) {
+  claim result.0.size < line.size and result.1.size < max(line.size, 2)
+  claim letters(result.0.bytes) + letters(result.1.bytes) == letters(line.bytes)
+
+  if line.cut_last(' ') is (start, some(word)) { return (start, word) }
+  (line[..line.size - 1], line[line.size - 1..])
+}
