@@ -6,25 +6,24 @@ import ./glyph { Glyph, cell_height, cell_width }
 // Each of the terminal's rows holds two pixels, which makes them about square.
 pub const line_rows = cell_height / 2
 
-// Draws one line of text, with its top left corner at this column and row of the frame.
-pub fn typeset(edit frame: Frame, font: Alphabet, text: Str, left: Int, top: Int, style: Style) {
+// Draws one line of text, from the frame's left edge, with its top at this row.
+pub fn typeset(edit frame: Frame, font: Alphabet, text: Str, top: Int) {
   // Each glyph is this alphabet's own, and is in its character's cell.
   claim before put_glyph(_, drawn, column, row, _) {
     row == top
-      and any i, char in text.char_list() { font.glyph(char) == drawn and column == left + 10 * i }
+      and any i, char in text.char_list() { font.glyph(char) == drawn and column == 10 * i }
   }
 
   // No character is left out.
   claim every i, char in text.char_list() {
-    font.glyph(char) is none
-      or any put_glyph(_, _, column, _, _) returned _ { column == left + 10 * i }
+    font.glyph(char) is none or any put_glyph(_, _, column, _, _) returned _ { column == 10 * i }
   }
 
   claim never uses Frame.put except [put_glyph]
 
   for i, char in text.char_list() {
     drawn = font.glyph(char) else continue
-    put_glyph(edit frame, drawn, left + i * cell_width, top, style)
+    put_glyph(edit frame, drawn, i * cell_width, top, Style {})
   }
 }
 

@@ -5,8 +5,11 @@ pub type Place = Size
 
 pub data Page { start: Place, lines: List<Text> }
 
-pub spec fn lines_fit(lines: [Text], cells: Int, line_count: Int) -> Bool {
-  lines.size <= line_count and every line in lines { line.size <= cells }
+// The room that a page has: how many characters fit on each line, and how many lines there are.
+pub data TextArea { cells: Int, line_count: Int } where cells >= 1 and line_count >= 1
+
+pub spec fn Page.fits(self, area: TextArea) -> Bool {
+  @lines.size <= area.line_count and every line in @lines { line.size <= area.cells }
 }
 
 // A text's letters and digits, in order.
@@ -93,29 +96,27 @@ spec fn first_pages(lines: [Text], count: Int, line_count: Int) -> [Text] {
 }
 
 // Returns one screenful of a text that isn't blank. After the last page comes the first again.
-pub fn page(text: Str, number: Size, cells: Int, line_count: Int) -> Page {
-  require cells >= 1 and line_count >= 1
-  spec lines = wrap(text, cells)
-  claim result.lines == nth_page(lines, number % lines.size.ceil_div(line_count), line_count)
-  claim lines_fit(result.lines, cells, line_count)
-  claim result.start
-    == letters_in(first_pages(lines, number % lines.size.ceil_div(line_count), line_count)).size
+pub fn page(text: Str, number: Size, area: TextArea) -> Page {
+  spec lines = wrap(text, area.cells)
+  spec shown = number % lines.size.ceil_div(area.line_count)
+  claim result.lines == nth_page(lines, shown, area.line_count)
+  claim result.fits(area)
+  claim result.start == letters_in(first_pages(lines, shown, area.line_count)).size
 
-  all = wrap(text, cells)
-  first = number % all.size.ceil_div(line_count) * line_count
-  Page { start: count_letters(all[..first]), lines: all[first..].first_items(line_count) }
+  all = wrap(text, area.cells)
+  first = number % all.size.ceil_div(area.line_count) * area.line_count
+  Page { start: count_letters(all[..first]), lines: all[first..].first_items(area.line_count) }
 }
 
 // Returns the number of the page that holds this place.
-pub fn page_holding(text: Str, place: Place, cells: Int, line_count: Int) -> Size {
-  require cells >= 1 and line_count >= 1
-  spec lines = wrap(text, cells)
-  claim letters_in(first_pages(lines, result, line_count)).size <= place
-  claim place < letters_in(first_pages(lines, result + 1, line_count)).size
+pub fn page_holding(text: Str, place: Place, area: TextArea) -> Size {
+  spec lines = wrap(text, area.cells)
+  claim letters_in(first_pages(lines, result, area.line_count)).size <= place
+  claim place < letters_in(first_pages(lines, result + 1, area.line_count)).size
 
-  all = wrap(text, cells)
-  for number in 0..all.size.ceil_div(line_count) {
-    if place < count_letters(all.first_items((number + 1) * line_count)) { return number }
+  all = wrap(text, area.cells)
+  for number in 0..all.size.ceil_div(area.line_count) {
+    if place < count_letters(all.first_items((number + 1) * area.line_count)) { return number }
   }
 
   panic("that place isn't in the text")

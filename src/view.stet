@@ -8,8 +8,8 @@ import ./breeder { Breeder }
 import ./genome { Genome, Locks, Trait }
 import ./glyph { cell_width }
 import ./kept { Kept }
-import ./pages
-import ./sheets { ChangedCharacter, Sheet }
+import ./pages { TextArea }
+import ./sheets { ChangedCharacter, Sheet, Sheets }
 import ./skeleton { characters }
 import ./taste { wildest_limit }
 
@@ -169,7 +169,7 @@ fn choosing(edit state: App) {
       font == pair.favorite
         and width >= 20
         and height >= 9
-        and shown.fits(width / 10, (height - 1) / 8)
+        and shown.fits(TextArea { cells: width / 10, line_count: (height - 1) / 8 })
         and shown.tells_apart(pair.favorite, pair.challenger)
         and show_specimen(font: pair.challenger, sheet: shown, columns: width, rows: height) called
     }
@@ -183,9 +183,10 @@ fn choosing(edit state: App) {
     height = if lists_kept { (rows - 1) / 2 } else { rows / 2 }
 
     // Even with no room for them, the history needs a page of A's and B's to open at.
-    (cells, line_count) =
-      text_area(max(columns, min_specimen_columns), max(height, min_specimen_rows))
-    (sheet, is_extra_page_next) = current_sheet(state, cells, line_count)
+    area = text_area(max(columns, min_specimen_columns), max(height, min_specimen_rows))
+    Sheets { first, extra } = current_sheets(state, area)
+    sheet = if state.is_on_extra_page { extra else first } else { first }
+    is_extra_page_next = extra is not none and not state.is_on_extra_page
     place = sheet.page.start
 
     // She can't pick here, since a cropped pair might look the same.
@@ -218,19 +219,19 @@ fn choosing(edit state: App) {
   )
 }
 
-// Returns what A and B show, and whether Space goes on to this page's extra page.
-fn current_sheet(state: App, cells: Int, line_count: Int) -> (Sheet, Bool) {
-  require cells >= 2 and line_count >= 1
-  claim result.0.fits(cells, line_count)
-  claim result.0.tells_apart(state.breeder.favorite, state.breeder.challenger)
+// Lays out the page that A and B are on.
+fn current_sheets(state: App, area: TextArea) -> Sheets {
+  require area.cells >= 2
+  claim every sheet in result.list() { sheet.fits(area) }
+  claim every sheet in result.list() {
+    sheet.tells_apart(state.breeder.favorite, state.breeder.challenger)
+  }
 
   a = state.breeder.favorite
   b = state.breeder.challenger
-  text = state.text else return (sheets.sample_sheet(state.page, a, b, cells, line_count), false)
-  whole = pages.page(text, state.page, cells, line_count)
-  match sheets.own_sheets(whole, a, b, cells, line_count) {
-    (_, some(extra)) if state.is_on_extra_page => (extra, false)
-    (first, extra) => (first, extra is not none)
+  match state.text {
+    some(text) => sheets.own_sheets(pages.page(text, state.page, area), a, b, area)
+    none => Sheets { first: sheets.sample_sheet(state.page, a, b, area) }
   }
 }
 
@@ -259,10 +260,10 @@ fn browsing(edit state: App, at: Browsing) {
 
     font = revived else return ui.text("This generation can't come back", style: highlighted)
     title = "Generation {index + 1}{caveat(font, history[index].font, state.breeder.locks)}"
-    (cells, line_count) = text_area(columns, rows)
+    area = text_area(columns, rows)
     text = state.text else sheets.sample
-    number = pages.page_holding(text, at.place, cells, line_count) + at.pages_turned
-    page = pages.page(text, number, cells, line_count)
+    number = pages.page_holding(text, at.place, area) + at.pages_turned
+    page = pages.page(text, number, area)
     show_specimen(title, font, Sheet { page }, columns, rows)
     is_previewed = true
   })
@@ -295,8 +296,8 @@ fn caveat(revived: Alphabet, ancestor: Alphabet, locks: Locks) -> Str {
 }
 
 // How many cells a specimen of this size has on each line, and how many lines under its title.
-fn text_area(columns: Size, rows: Size) -> (Int, Int) {
-  (columns / cell_width, (rows - 1) / line_rows)
+fn text_area(columns: Size, rows: Size) -> TextArea {
+  TextArea { cells: columns / cell_width, line_count: (rows - 1) / line_rows }
 }
 
 fn show_specimen(title: Str, font: Alphabet, sheet: Sheet, columns: Size, rows: Size) {
@@ -310,14 +311,12 @@ fn show_specimen(title: Str, font: Alphabet, sheet: Sheet, columns: Size, rows: 
 }
 
 fn paint_specimen(edit frame: Frame, title: Str, font: Alphabet, sheet: Sheet) {
-  claim before blocks.typeset(_, set_in, _, _, _, _) { set_in == font }
+  claim before blocks.typeset(_, set_in, _, _) { set_in == font }
 
   // Given room, each line is set in its own rows.
   claim if old frame.columns >= 20 and old frame.rows >= 9 {
     every i, line in sheet.page.lines {
-      any blocks.typeset(_, _, text, left, top, _) returned _ {
-        text == line and left == 0 and top == 1 + 8 * i
-      }
+      any blocks.typeset(_, _, text, top) returned _ { text == line and top == 1 + 8 * i }
     }
   }
 
@@ -333,9 +332,7 @@ fn paint_specimen(edit frame: Frame, title: Str, font: Alphabet, sheet: Sheet) {
   frame.put(1, 0, " {title} ", Style { color: :cyan, bold: true })
   if columns < min_specimen_columns or rows < min_specimen_rows { return }
 
-  for i, line in sheet.page.lines {
-    blocks.typeset(edit frame, font, line, 0, 1 + i * line_rows, Style {})
-  }
+  for i, line in sheet.page.lines { blocks.typeset(edit frame, font, line, 1 + i * line_rows) }
 
   if sheet.changed is some(changed) { put_changed(edit frame, font, changed) }
 }

@@ -5,7 +5,7 @@ import /src/alphabet { Alphabet }
 import /src/genome
 import /src/grids
 import /src/helpers { close_pairs, kept_from }
-import /src/pages
+import /src/pages { TextArea }
 import /src/sheets
 import /src/taste { Taste }
 import ./player { Player, end, escape, favorite_question, saved_text, up }
@@ -97,7 +97,7 @@ test "a kept bold m comes back with generation 1, which is then unsaved until it
   _ = player.press("kmh")
   title = "─ Generation 1, adjusted to your kept characters"
   for page in 1..10 {
-    lines = pages.page(sheets.sample, page, 8, 2).lines
+    lines = pages.page(sheets.sample, page, TextArea { cells: 8, line_count: 2 }).lines
     expect read_back(player.press(" "), title, mixed, line_count: 2) == lines.join("\n")
   }
 
