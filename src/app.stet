@@ -16,26 +16,38 @@ pub data Browsing {
   pages_turned: Size = 0,
 }
 
+// What she's doing, which is one thing at a time. k and t only ask their questions over A and B.
+pub type Mode =
+  | choosing
+  | browsing(Browsing)
+  | asking_character
+  | typing(draft: Text)
+  // q also asks over the history, which stays open behind its question.
+  | confirming_quit(behind: Browsing?)
+
+// Returns none if it's A and B that are on the screen, and not the history.
+pub fn Mode.in_history(self) -> Browsing? {
+  match self {
+    :browsing(at) => at
+    :confirming_quit(behind) => behind
+    :choosing | :asking_character | :typing(_) => none
+  }
+}
+
 pub type App {
   pub readonly breeder: Breeder,
+  pub mode: Mode = :choosing,
   // Her own sample text, if it has replaced the built-in one.
   pub readonly text: Text? = none,
-  // What she has typed so far, while t is asking for a text.
-  pub draft: Text? = none,
   // Which part of the sample text A and B show.
   pub readonly page: Size = 0,
   // Whether she has gone on to what the changed character pushed off that page. It's not counted in
   // `page`, since it comes and goes with B, and a pick mustn't turn to another part of the text.
   pub is_on_extra_page: Bool = false,
-  // This is none unless she's looking through the history.
-  pub browsing: Browsing? = none,
-  // Whether k is waiting for its character.
-  pub is_asking_character: Bool = false,
   // The starting alphabet, which isn't work to lose, and then each one that she has saved.
   pub readonly saved: List<Frozen<Alphabet>>,
   // Whether she has picked an unsaved B, or made a new mixture, since her last save.
   pub readonly has_unsaved_picks: Bool = false,
-  pub is_confirming_quit: Bool = false,
   // A message about the last key, which stays until the next one.
   pub notice: Text = "",
 }
@@ -136,7 +148,7 @@ pub fn App.set_text(edit self, take text: Text) {
   claim identical(@breeder, old @breeder)
 
   @text = if text.is_blank() { none } else { text }
-  @draft = none
+  @mode = :choosing
   @page = 0
   @is_on_extra_page = false
 }
@@ -148,7 +160,7 @@ pub fn App.turn_page(edit self) {
 
 // Starts at the favorite's parent, if it has one.
 pub fn App.open_history(edit self, place: Place) {
-  @browsing = Browsing { selected: max(@breeder.history.size - 2, 0), place }
+  @mode = :browsing(Browsing { selected: max(@breeder.history.size - 2, 0), place })
 }
 
 pub fn App.revived(edit self, index: Size) -> Alphabet? { @breeder.revived(index) }
@@ -161,7 +173,7 @@ pub fn App.go_back(edit self, index: Size, take revived: Alphabet) {
   generations = @breeder.history.size
   @breeder.go_back(index, revived)
   if @is_new_mixture(generations) { @has_unsaved_picks = true }
-  @browsing = none
+  @mode = :choosing
   @is_on_extra_page = false
   @notice = "Went back to generation {index + 1}."
 }

@@ -2,7 +2,7 @@
 import extra/term_ui as ui
 import extra/tui { Event, Frame, Style }
 import ./alphabet { Alphabet }
-import ./app { App, Browsing }
+import ./app { App, Browsing, Mode }
 import ./blocks { line_rows }
 import ./breeder { Breeder }
 import ./genome { Genome, Locks, Trait }
@@ -50,26 +50,26 @@ pub fn show(edit state: App) {
   ui.intercept_keys(event => {
     if event is :key(_, _) { state.notice.clear() }
     if answer_text(edit state, event) { return true }
-    state.is_asking_character and answer_character(edit state, event)
+    state.mode is :asking_character and answer_character(edit state, event)
   })
 
   status_line(state)
-  if state.browsing is some(at) { browsing(edit state, at) } else { choosing(edit state) }
+  if state.mode.in_history() is some(at) { browsing(edit state, at) } else { choosing(edit state) }
   for i, digit in "123456789".char_list() {
     if ui.is_pressed(:char(digit)) { state.toggle_lock(Trait.all[i]) }
   }
 
   if ui.is_pressed(:char('q')) { quit_or_ask(edit state) }
-  if state.is_confirming_quit { quit_dialog(edit state) }
+  if state.mode is :confirming_quit(behind) { quit_dialog(edit state, behind) }
 }
 
 // While k waits for its character, no key does its usual job. Returns false to pass a key on, which
 // it only does for those such as Ctrl-C.
 fn answer_character(edit state: App, event: Event) -> Bool {
   :key(key, :plain) = event else return false
-  if key is :escape { state.is_asking_character = false }
+  if key is :escape { state.mode = :choosing }
   if key is :char(char) and characters.find(char) is some(index) {
-    state.is_asking_character = false
+    state.mode = :choosing
     state.toggle_kept(index)
   }
 
@@ -78,7 +78,7 @@ fn answer_character(edit state: App, event: Event) -> Bool {
 
 // While t asks for a text, it takes every key but Ctrl-C. Returns false to pass a key on.
 fn answer_text(edit state: App, event: Event) -> Bool {
-  claim result == ((old state).draft is not none and event is not :key(:char('c'), :ctrl))
+  claim result == ((old state).mode is :typing(_) and event is not :key(:char('c'), :ctrl))
 
   // No key picks, locks, keeps, saves or quits.
   claim identical(state.breeder, (old state).breeder)
@@ -87,7 +87,7 @@ fn answer_text(edit state: App, event: Event) -> Bool {
   claim never uses files
   claim never uses ui.quit
 
-  edit draft = state.draft else return false
+  :typing(draft) = edit state.mode else return false
   match event {
     :key(:char('c'), :ctrl) => return false
     :key(:char(char), :plain) => type_char(edit draft, char)
@@ -95,7 +95,7 @@ fn answer_text(edit state: App, event: Event) -> Bool {
     // Some terminals send Backspace as Ctrl-H.
     :key(:backspace, :plain) | :key(:char('h'), :ctrl) => _ = draft.pop()
     :key(:enter, :plain) => state.set_text(draft)
-    :key(:escape, :plain) => state.draft = none
+    :key(:escape, :plain) => state.mode = :choosing
     else => {}
   }
 
@@ -111,32 +111,38 @@ fn quit_or_ask(edit state: App) {
   claim if is_safe and not (old state).has_unsaved_picks {
     ui.quit called
   } else {
-    ui.quit never called and state.is_confirming_quit
+    ui.quit never called and state.mode is :confirming_quit(_)
   }
 
-  if state.has_unsaved_work() { state.is_confirming_quit = true } else { ui.quit() }
+  if state.has_unsaved_work() {
+    state.mode = :confirming_quit(state.mode.in_history())
+  } else {
+    ui.quit()
+  }
 }
 
-fn quit_dialog(edit state: App) {
+fn quit_dialog(edit state: App, behind: Browsing?) {
+  resumed: Mode = if behind is some(at) { :browsing(at) } else { :choosing }
+
   // Saving A wouldn't keep her other picks, so that's only offered if A itself is unsaved.
   can_save = state.has_unsaved_favorite()
   title = if can_save { "Your favorite isn't saved" } else { "Your latest picks aren't saved" }
   ui.dialog("quit", title, () => {
     if can_save and ui.is_pressed(:char('s'), help: "save and quit") {
-      state.is_confirming_quit = false
+      state.mode = resumed
       state.save()
       if not state.has_unsaved_work() { ui.quit() }
     }
 
     if ui.is_pressed(:char('q'), help: "quit anyway") { ui.quit() }
-    if ui.is_pressed(:escape, help: "stay") { state.is_confirming_quit = false }
+    if ui.is_pressed(:escape, help: "stay") { state.mode = resumed }
     ui.key_help()
   })
 }
 
 fn status_line(state: App) {
-  if state.draft is some(draft) { return draft_line(draft) }
-  message: Str = if state.is_asking_character { keep_question } else { state.notice }
+  if state.mode is :typing(draft) { return draft_line(draft) }
+  message: Str = if state.mode is :asking_character { keep_question } else { state.notice }
   if not message.is_empty() {
     return ui.label(message, style: Style { ..highlighted, bold: true })
   }
@@ -208,8 +214,8 @@ fn choosing(edit state: App) {
   trait_row("A", a.genome, a.genome)
   trait_row("B", b.genome, a.genome)
   if ui.is_pressed(:char(' ')) { state.turn_page() }
-  if ui.is_pressed(:char('k')) { state.is_asking_character = true }
-  if ui.is_pressed(:char('t')) { state.draft = "" }
+  if ui.is_pressed(:char('k')) { state.mode = :asking_character }
+  if ui.is_pressed(:char('t')) { state.mode = :typing("") }
   if ui.is_pressed(:char('w')) { state.go_wild() }
   if ui.is_pressed(:char('h')) { state.open_history(place) }
   if ui.is_pressed(:char('s')) { state.save() }
@@ -280,10 +286,13 @@ fn browsing(edit state: App, at: Browsing) {
   })
 
   if not kept.is_empty() { kept_line(kept) }
-  pages_turned = if ui.is_pressed(:char(' ')) { at.pages_turned + 1 } else { at.pages_turned }
-  state.browsing = Browsing { ..at, selected, pages_turned }
+  if edit state.mode is :browsing(now) {
+    now.selected = selected
+    if ui.is_pressed(:char(' ')) { now.pages_turned += 1 }
+  }
+
   if is_previewed and revived is some(font) and ui.is_pressed(:enter) { state.go_back(index, font) }
-  if ui.is_pressed(:escape) or ui.is_pressed(:char('h')) { state.browsing = none }
+  if ui.is_pressed(:escape) or ui.is_pressed(:char('h')) { state.mode = :choosing }
   ui.label("↑ ↓ choose   enter go back to it   esc cancel   space more text", style: muted)
 }
 

@@ -14,13 +14,13 @@ test "any keys leave two specimens that differ on the screen" (seed: u64, choice
   _ = player.press("")
   for choice in choices {
     events = player.session.active_events()
-    was_typing = player.state.draft is not none
+    was_typing = player.state.mode is :typing(_)
     player.session.send_event(events[choice % events.size])
 
     // Enter isn't among those events, and without it t would take all the keys that are left.
     screen = player.press(if was_typing { "\r" } else { "" })
     if player.session.has_quit() { return }
-    if player.state.browsing is none and not player.state.is_confirming_quit {
+    if player.state.mode is not :browsing(_) | :confirming_quit(_) {
       (a, b) = specimens(screen)
       expect a != b
     }
@@ -51,9 +51,9 @@ test "in a long session, no key changes or loses what isn't its own" {
     if key is not "b" | "\r" { expect now.favorite == was.favorite }
     if key is not "a" | "b" | "w" | "\r" { expect now.taste == was.taste }
     if key != "s" { expect Fs.files == files }
-    if before.is_confirming_quit { expect now.challenger == was.challenger }
+    if before.mode is :confirming_quit(_) { expect now.challenger == was.challenger }
     if player.session.has_quit() {
-      is_quitting_anyway = before.is_confirming_quit and key == "q"
+      is_quitting_anyway = before.mode is :confirming_quit(_) and key == "q"
       expect is_quitting_anyway or now.favorite.genome == genome.plain or is_on_disk(now.favorite)
       player.session = ui.Session.new((80, 24))  // Carry on, to try more keys.
     }

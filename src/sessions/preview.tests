@@ -56,7 +56,7 @@ test "with no room for the preview, it says so and ignores Enter until there is"
   player.session.resize(each((80, 15), (19, 24), (80, 7), (80, 2)))
   screen = player.press("")
   expect screen.words().list().join(" ").contains("Enlarge the terminal to see this generation.")
-  expect player.press("\r") == screen and player.state.browsing?.selected == 1
+  expect player.press("\r") == screen and player.state.mode.in_history()?.selected == 1
   expect player.state.breeder.history == before.history
   expect player.state.breeder.challenger == before.challenger
 
@@ -72,9 +72,9 @@ test "with no room for the preview, the arrows and Esc still work" {
   _ = player.press("bbh")
   player.session.resize(each((80, 15), (19, 24), (80, 7)))
   _ = player.press("\r{up}")
-  expect player.state.browsing?.selected == 0
+  expect player.state.mode.in_history()?.selected == 0
   _ = player.press(escape)
-  expect player.state.browsing is none and player.state.breeder.history.size == 3
+  expect player.state.mode is :choosing and player.state.breeder.history.size == 3
 }
 
 test "an Enter that's typed ahead goes by the room that the preview would have" {
@@ -98,9 +98,10 @@ test "at every size, Enter brings back the pixels that are on the screen, or doe
       screen = player.press("")
       _ = player.press("\r")
       if columns < 20 or rows < 16 {
-        expect player.state.browsing?.selected == 1 and player.state.breeder.history.size == 3
+        expect player.state.mode.in_history()?.selected == 1
+          and player.state.breeder.history.size == 3
       } else {
-        expect player.state.browsing is none and not screen.contains("Enlarge")
+        expect player.state.mode is :choosing and not screen.contains("Enlarge")
         first_line = if columns == 80 { "glyphs" } else { "gl" }
         expect read_back(screen, "─ Generation 2", player.state.breeder.favorite) == first_line
       }

@@ -28,11 +28,11 @@ test "no key that's typed into the text changes anything but the text" {
       _ = player.press(keys)
     }
 
-    expect player.state.draft is none and player.state.text is not none
+    expect player.state.mode is :choosing and player.state.text is not none
     (was, now) = (before.breeder, player.state.breeder)
     expect now.favorite == was.favorite and now.challenger == was.challenger
     expect now.locks == was.locks and now.taste == was.taste
-    expect now.history == was.history and player.state.browsing is none
+    expect now.history == was.history
     expect player.state.has_unsaved_work() == before.has_unsaved_work()
     expect not player.session.has_quit() and Fs.files.is_empty()
   }
@@ -86,5 +86,5 @@ test "Esc leaves the text alone, and a blank one brings back the sample" {
 test "t asks for no text in the history, or in k's or q's question" {
   var player = Player.new()
   expect not player.press(each("bht", "kt", "bqt")).contains("Your text")
-  expect player.state.draft is none
+  expect player.state.mode is not :typing(_)
 }
