@@ -1,5 +1,6 @@
 // The state of the interface. The rules of breeding are in breeder.stet.
 import ./alphabet { Alphabet, Flaw }
+import ./bookmark { Bookmark }
 import ./breeder { Breeder, Generation }
 import ./genome { Trait }
 import ./grids
@@ -39,11 +40,7 @@ pub type App {
   pub mode: Mode = :choosing,
   // Her own sample text, if it has replaced the built-in one.
   pub readonly text: Text? = none,
-  // Which part of the sample text A and B show.
-  pub readonly page: Size = 0,
-  // Whether she has gone on to what the changed character pushed off that page. It's not counted in
-  // `page`, since it comes and goes with B, and a pick mustn't turn to another part of the text.
-  pub is_on_extra_page: Bool = false,
+  pub readonly bookmark: Bookmark = Bookmark.new(),
   // The starting alphabet, which isn't work to lose, and then each one that she has saved.
   pub readonly saved: List<Frozen<Alphabet>>,
   // Whether she has picked an unsaved B, or made a new mixture, since her last save.
@@ -81,7 +78,7 @@ pub fn App.pick(edit self, choice: Choice) {
     == (old @has_unsaved_picks or (choice is :challenger and not @is_saved(picked)))
 
   @breeder.pick(choice)
-  @is_on_extra_page = false
+  @bookmark.leave_extra_page()
   if choice is :challenger and @has_unsaved_favorite() { @has_unsaved_picks = true }
 }
 
@@ -149,14 +146,10 @@ pub fn App.set_text(edit self, take text: Text) {
 
   @text = if text.is_blank() { none } else { text }
   @mode = :choosing
-  @page = 0
-  @is_on_extra_page = false
+  @bookmark = Bookmark.new()
 }
 
-pub fn App.turn_page(edit self) {
-  @page += 1
-  @is_on_extra_page = false
-}
+pub fn App.turn_page(edit self, has_extra_page: Bool) { @bookmark.turn(has_extra_page) }
 
 // Starts at the favorite's parent, if it has one.
 pub fn App.open_history(edit self, place: Place) {
@@ -174,7 +167,7 @@ pub fn App.go_back(edit self, index: Size, take revived: Alphabet) {
   @breeder.go_back(index, revived)
   if @is_new_mixture(generations) { @has_unsaved_picks = true }
   @mode = :choosing
-  @is_on_extra_page = false
+  @bookmark.leave_extra_page()
   @notice = "Went back to generation {index + 1}."
 }
 

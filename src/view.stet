@@ -190,20 +190,21 @@ fn choosing(edit state: App) {
 
     // Even with no room for them, the history needs a page of A's and B's to open at.
     area = text_area(max(columns, min_specimen_columns), max(height, min_specimen_rows))
-    Sheets { first, extra } = current_sheets(state, area)
-    sheet = if state.is_on_extra_page { extra else first } else { first }
-    is_extra_page_next = extra is not none and not state.is_on_extra_page
+    current = current_sheets(state, area)
+    sheet = state.bookmark.sheet(current)
     place = sheet.page.start
 
+    has_room = columns >= min_specimen_columns and rows >= 2 * min_specimen_rows
+    if ui.is_pressed(:char(' ')) { state.turn_page(has_room and current.extra is not none) }
+
     // She can't pick here, since a cropped pair might look the same.
-    if columns < min_specimen_columns or rows < 2 * min_specimen_rows {
+    if not has_room {
       return ui.text("Enlarge the terminal to see both specimens.")
     }
 
     show_specimen("A  your favorite", a, sheet, columns, height)
     show_specimen("B  a variation", b, sheet, columns, height)
     if lists_kept { kept_line(a.kept) }
-    if is_extra_page_next and ui.is_pressed(:char(' ')) { state.is_on_extra_page = true }
     (picks_a, picks_b) = (ui.is_pressed(:char('a')), ui.is_pressed(:char('b')))
     if picks_a or picks_b {
       state.pick(if picks_a { :favorite } else { :challenger })
@@ -213,7 +214,6 @@ fn choosing(edit state: App) {
   trait_headings(state.breeder.locks)
   trait_row("A", a.genome, a.genome)
   trait_row("B", b.genome, a.genome)
-  if ui.is_pressed(:char(' ')) { state.turn_page() }
   if ui.is_pressed(:char('k')) { state.mode = :asking_character }
   if ui.is_pressed(:char('t')) { state.mode = :typing("") }
   if ui.is_pressed(:char('w')) { state.go_wild() }
@@ -236,8 +236,8 @@ fn current_sheets(state: App, area: TextArea) -> Sheets {
   a = state.breeder.favorite
   b = state.breeder.challenger
   match state.text {
-    some(text) => sheets.own_sheets(pages.page(text, state.page, area), a, b, area)
-    none => Sheets { first: sheets.sample_sheet(state.page, a, b, area) }
+    some(text) => sheets.own_sheets(pages.page(text, state.bookmark.page, area), a, b, area)
+    none => Sheets { first: sheets.sample_sheet(state.bookmark.page, a, b, area) }
   }
 }
 
@@ -253,8 +253,9 @@ fn browsing(edit state: App, at: Browsing) {
   }
 
   // A and B stay on their page, except that going back leaves its extra page, as a pick does.
-  claim state.page == (old state).page
-  claim state.is_on_extra_page == ((old state).is_on_extra_page and App.go_back never called)
+  claim state.bookmark.page == (old state).bookmark.page
+  claim state.bookmark.is_on_extra_page
+    == ((old state).bookmark.is_on_extra_page and App.go_back never called)
 
   index = at.selected
   revived = state.revived(index)

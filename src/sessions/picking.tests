@@ -16,7 +16,8 @@ test "each specimen reads back as its own alphabet's pixels, with the changed ch
     screen = player.press("{key}")
     (a, b) = (player.state.breeder.favorite, player.state.breeder.challenger)
     cells = columns / 10 - 1
-    var lines = pages.page(sheets.sample, player.state.page, TextArea { cells, line_count }).lines
+    var lines =
+      pages.page(sheets.sample, player.state.bookmark.page, TextArea { cells, line_count }).lines
     lines[0] = "{lines[0].pad_end(cells)}{sheets.most_changed(a, b)}"
     for (title, font) in [("─ A", a), ("─ B", b)] {
       expect read_back(screen, title, font, line_count) == lines.join("\n")

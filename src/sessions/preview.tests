@@ -39,8 +39,7 @@ fn Player.expect_previews_to_follow(edit self, text: Str, line_count: Int, previ
 
     var returner = copy self
     _ = returner.press("\r")
-    expect returner.state.page == picker.state.page
-    expect returner.state.is_on_extra_page == picker.state.is_on_extra_page
+    expect returner.state.bookmark == picker.state.bookmark
     expect @press(escape) == screen
 
     place += count_letters(read_back(screen, "─ A", a, line_count))
