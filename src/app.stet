@@ -1,7 +1,7 @@
 // The state of the interface. The rules of breeding are in breeder.stet.
 import ./alphabet { Alphabet, Flaw }
 import ./bookmark { Bookmark }
-import ./breeder { Breeder, Generation }
+import ./breeder { Breeder, Generation, NothingToVary }
 import ./genome { Trait }
 import ./grids
 import ./pages { Place }
@@ -97,7 +97,7 @@ pub fn App.toggle_lock(edit self, which: Trait) {
     return
   }
 
-  @breeder.lock(which) catch breeder.NothingToVary(_) {
+  @breeder.lock(which) catch NothingToVary(_) {
     @notice = "Locking {which.name} would leave nothing to vary. Unlock another trait first."
     return
   }
@@ -117,7 +117,7 @@ pub fn App.toggle_kept(edit self, index: Size) {
 
   char = characters[index]
   if @breeder.favorite.kept.glyphs[index] is none {
-    @breeder.keep(index) catch breeder.NothingToVary(_) {
+    @breeder.keep(index) catch NothingToVary(_) {
       @notice = "Keeping {char} would leave nothing to vary."
       return
     }
@@ -126,17 +126,15 @@ pub fn App.toggle_kept(edit self, index: Size) {
     return
   }
 
-  generations = @breeder.history.size
-  @breeder.release(index) catch e {
+  mix(edit self, (edit breeder) => breeder.release(index)) catch e {
     @notice = match e {
       Flaw(flaw) => "Not released: {flaw.message()}."
-      breeder.NothingToVary(_) => "Releasing {char} would leave nothing to vary."
+      NothingToVary(_) => "Releasing {char} would leave nothing to vary."
     }
 
     return
   }
 
-  if @is_new_mixture(generations) { @has_unsaved_picks = true }
   @notice = "Released {char}."
 }
 
@@ -158,23 +156,28 @@ pub fn App.open_history(edit self, place: Place) {
 
 pub fn App.revived(edit self, index: Size) -> Alphabet? { @breeder.revived(index) }
 
-pub fn App.go_back(edit self, index: Size, take revived: Alphabet) {
+pub fn App.go_back(edit self, index: Size, revived: Alphabet) {
   proved require @breeder.is_revival(index, revived)
   claim @breeder.favorite == revived
   claim @breeder.taste == (old @breeder).history[index].taste
 
-  generations = @breeder.history.size
-  @breeder.go_back(index, revived)
-  if @is_new_mixture(generations) { @has_unsaved_picks = true }
+  mix(edit self, (edit breeder) => breeder.go_back(index, revived))
   @mode = :choosing
   @bookmark.leave_extra_page()
   @notice = "Went back to generation {index + 1}."
 }
 
-// Whether A is unsaved, and matches none of the generations that there were before it was made.
-fn App.is_new_mixture(self, generations: Size) -> Bool {
-  @has_unsaved_favorite()
-    and not @breeder.history[..generations].any(earlier => earlier.font.matches(@breeder.favorite))
+// Makes a change that may mix A from several alphabets. If A is then unsaved, and matches none of
+// the generations that there were before, it's newly mixed, and counts as a pick. This isn't a
+// method, since App's claims don't hold for every change that could be passed in.
+fn mix<E>(edit app: App, change: fn(edit Breeder) fails E) {
+  generations = app.breeder.history.size
+  change(edit app.breeder)
+
+  earlier = app.breeder.history[..generations]
+  is_newly_mixed = app.has_unsaved_favorite()
+    and not earlier.any(generation => generation.font.matches(app.breeder.favorite))
+  if is_newly_mixed { app.has_unsaved_picks = true }
 }
 
 pub fn App.save(edit self) {
