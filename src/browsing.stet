@@ -2,8 +2,9 @@
 import extra/term_ui as ui
 import ./alphabet { Alphabet }
 import ./app { App, Browsing }
+import ./breeder { Breeder }
 import ./genome { Locks, Trait }
-import ./pages
+import ./pages { Page, TextArea }
 import ./sheets { Sheet }
 import ./specimen { min_specimen_columns, min_specimen_rows, show_specimen, text_area }
 import ./styles { highlighted, muted }
@@ -12,7 +13,13 @@ import ./trait_table { kept_line, trait_headings, trait_row }
 const history_rows = 4
 const no_preview = "Enlarge the terminal to see this generation."
 
-pub fn show(edit state: App, at: Browsing) {
+// The top line, the headings, the list and the line of help.
+const other_rows = history_rows + 3
+
+type Preview = no_room | cant_come_back | revived(Alphabet)
+
+// `columns` and `rows` are the whole terminal's.
+pub fn show(edit state: App, at: Browsing, columns: Size, rows: Size) {
   // The preview never shows any alphabet but the one that Enter brings back.
   claim before App.go_back(_, chosen, ancestor) {
     chosen == at.selected and every show_specimen(_, font, _, _, _) returned _ { font == ancestor }
@@ -28,44 +35,42 @@ pub fn show(edit state: App, at: Browsing) {
   claim state.bookmark.is_on_extra_page
     == ((old state).bookmark.is_on_extra_page and App.go_back never called)
 
-  index = at.selected
-  revived = state.revived(index)
-  history = state.breeder.history
-  var is_previewed = false, preview_rows = 0
-  ui.with_size((columns, rows) => {
-    preview_rows = rows
-    if columns < min_specimen_columns or rows < min_specimen_rows { return ui.text(no_preview) }
+  preview_rows = max(rows - other_rows, 0)
+  preview = preview_of(edit state, at.selected, columns, preview_rows)
+  ui.column(
+    height: :fixed(preview_rows),
+    () => draw_preview(state, at, preview, columns, preview_rows),
+  )
 
-    font = revived else return ui.text("This generation can't come back", style: highlighted)
-    title = "Generation {index + 1}{caveat(font, history[index].font, state.breeder.locks)}"
-    area = text_area(columns, rows)
-    text = state.text else sheets.sample
-    number = pages.page_holding(text, at.place, area) + at.pages_turned
-    page = pages.page(text, number, area)
-    show_specimen(title, font, Sheet { page }, columns, rows)
-    is_previewed = true
-  })
-
-  // If the list leaves no row for that message, it takes the headings' place.
+  // If the list leaves no row for the preview's message, that takes the headings' place.
   if preview_rows == 0 { ui.label(no_preview) } else { trait_headings(state.breeder.locks) }
-
-  // The kept characters take one of the list's rows, so that the preview fits wherever it did
-  // without them.
-  kept = state.breeder.favorite.kept
-  list_rows = if kept.is_empty() { history_rows } else { history_rows - 1 }
-  selected = ui.list("history", history.size, index, height: :fixed(list_rows), i => {
-    trait_row("{i + 1}", history[i].font.genome, state.breeder.favorite.genome)
-  })
-
-  if not kept.is_empty() { kept_line(kept) }
-  if edit state.mode is :browsing(now) {
-    now.selected = selected
-    if ui.is_pressed(:char(' ')) { now.pages_turned += 1 }
-  }
-
-  if is_previewed and revived is some(font) and ui.is_pressed(:enter) { state.go_back(index, font) }
-  if ui.is_pressed(:escape) or ui.is_pressed(:char('h')) { state.mode = :choosing }
+  selected = list_generations(state.breeder, at.selected)
   ui.label("↑ ↓ choose   enter go back to it   esc cancel   space more text", style: muted)
+
+  if edit state.mode is :browsing(now) { now.selected = selected }
+  take_keys(edit state, at.selected, preview)
+}
+
+fn preview_of(edit state: App, index: Size, columns: Size, rows: Size) -> Preview {
+  if columns < min_specimen_columns or rows < min_specimen_rows { return :no_room }
+  :revived(state.revived(index) else return :cant_come_back)
+}
+
+fn draw_preview(state: App, at: Browsing, preview: Preview, columns: Size, rows: Size) {
+  match preview {
+    :no_room => ui.text(no_preview)
+    :cant_come_back => ui.text("This generation can't come back", style: highlighted)
+    :revived(font) => {
+      ancestor = state.breeder.history[at.selected].font
+      title = "Generation {at.selected + 1}{caveat(font, ancestor, state.breeder.locks)}"
+      page = preview_page(state.text else sheets.sample, at, text_area(columns, rows))
+      show_specimen(title, font, Sheet { page }, columns, rows)
+    }
+  }
+}
+
+fn preview_page(text: Str, at: Browsing, area: TextArea) -> Page {
+  pages.page(text, pages.page_holding(text, at.place, area) + at.pages_turned, area)
 }
 
 fn caveat(revived: Alphabet, ancestor: Alphabet, locks: Locks) -> Str {
@@ -74,4 +79,28 @@ fn caveat(revived: Alphabet, ancestor: Alphabet, locks: Locks) -> Str {
     which => locks.has(which) and revived.genome.get(which) != ancestor.genome.get(which)
   )
   if is_lock_in_way { ", adjusted to your locks" } else { ", adjusted to your kept characters" }
+}
+
+// Returns the one that's selected, which the list moves by its own keys.
+fn list_generations(breeder: Breeder, was_selected: Size) -> Size {
+  // The kept characters take one of the list's rows, so that the preview fits wherever it did
+  // without them.
+  kept = breeder.favorite.kept
+  rows = if kept.is_empty() { history_rows } else { history_rows - 1 }
+  selected = ui.list("history", breeder.history.size, was_selected, height: :fixed(rows), i => {
+    trait_row("{i + 1}", breeder.history[i].font.genome, breeder.favorite.genome)
+  })
+
+  if not kept.is_empty() { kept_line(kept) }
+  selected
+}
+
+fn take_keys(edit state: App, index: Size, preview: Preview) {
+  proved require if preview is :revived(font) { state.breeder.is_revival(index, font) }
+  claim state.bookmark.is_on_extra_page
+    == ((old state).bookmark.is_on_extra_page and App.go_back never called)
+
+  if edit state.mode is :browsing(now) and ui.is_pressed(:char(' ')) { now.pages_turned += 1 }
+  if preview is :revived(font) and ui.is_pressed(:enter) { state.go_back(index, font) }
+  if ui.is_pressed(:escape) or ui.is_pressed(:char('h')) { state.mode = :choosing }
 }

@@ -1,5 +1,4 @@
-// The whole screen: its top line, the part that her mode calls for, and the keys that both parts
-// take.
+// The whole screen: its top line, either A and B or the history, and the keys that work in both.
 import extra/term_ui as ui
 import extra/tui { Style }
 import ./app { App }
@@ -39,12 +38,14 @@ pub fn show(edit state: App) {
     state.mode is :asking_character and answer_character(edit state, event)
   })
 
-  status_line(state)
-  if state.mode.in_history() is some(at) {
-    browsing.show(edit state, at)
-  } else {
-    choosing.show(edit state)
-  }
+  ui.with_size((columns, rows) => {
+    status_line(state)
+    if state.mode.in_history() is some(at) {
+      browsing.show(edit state, at, columns, rows)
+    } else {
+      choosing.show(edit state, columns, rows)
+    }
+  })
 
   for i, digit in "123456789".char_list() {
     if ui.is_pressed(:char(digit)) { state.toggle_lock(Trait.all[i]) }

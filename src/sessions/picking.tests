@@ -71,3 +71,10 @@ test "a screen that's one column or row too small takes no pick" {
   expect player.press("aabb").contains("Enlarge")
   expect player.state.breeder.challenger == App.new(1).breeder.challenger
 }
+
+test "on a very short screen, the request to enlarge it only gets a row that the table leaves" {
+  rows = each(5, 6)
+  var player = Player.new(size: (80, rows))
+  screen = player.press("")
+  expect screen.contains("Enlarge") == (rows == 6) and screen.contains("q quit")
+}

@@ -76,6 +76,14 @@ test "with no room for the preview, the arrows and Esc still work" {
   expect player.state.mode is :choosing and player.state.breeder.history.size == 3
 }
 
+test "on a very short screen, the request to enlarge it takes the headings' row" {
+  rows = each(7, 8)
+  var player = Player.new(size: (80, rows))
+  screen = player.press("h")
+  expect screen.count("Enlarge") == 1 and screen.contains("esc cancel")
+  expect screen.contains("1 height") == (rows == 8)
+}
+
 test "an Enter that's typed ahead goes by the room that the preview would have" {
   (size, generations) = each(((80, 15), 3), ((19, 24), 3), ((20, 16), 4))
   (before_resize, after_resize) = each(("bb", "h\r"), ("bbh", "\r"))
