@@ -1,17 +1,24 @@
 import crc
 import ./genome { Locks, Trait, plain }
 import ./grids as saved
-import ./helpers { close_pairs, index_of, kept_from }
+import ./helpers { close_pairs, index_of, kept_from, sits_on_baseline }
 import ./seen { Seen }
 
 fn inspect_with(char: Char, replacement: Glyph) {
   var glyphs = Alphabet.grow(plain).glyphs
-  position = characters.find(char) else panic("{char} isn't in the alphabet")
-  glyphs[position] = replacement
+  glyphs[index_of(char)] = replacement
   inspect(glyphs)
 }
 
 fn plain_glyph(char: Char) -> Glyph { typeface.draw(plain, char) else panic("it doesn't fit") }
+
+// Grows all 31,104 combinations of traits with nothing kept, and visits those that are legible.
+fn for_each_offered(visit: fn(Alphabet)) {
+  for traits in plain.variations(Locks {}) {
+    grown = Alphabet.grow(traits) catch _ { continue }
+    visit(grown)
+  }
+}
 
 test "the plain alphabet has every letter and digit, and nothing else" {
   grown = Alphabet.grow(plain)
@@ -80,17 +87,15 @@ test "an alphabet is judged with its kept characters in place" {
 test "every alphabet that can be offered keeps the rules, and every setting is in plenty of them" {
   set_time_limit(300s)
   var offered = List<Genome>()
-  for traits in plain.variations(Locks {}) {
-    grown = Alphabet.grow(traits) catch _ { continue }
-    offered.push(traits)
+  for_each_offered(grown => {
+    offered.push(grown.genome)
     grids = grown.glyphs.map(drawn => drawn.grid())
     expect Set.of(grids).size == 36
     for i, grid in grids {
       expect grid.size == 16 and grid.all(row => row.size == 10 and row.ends_with("."))
-      is_standing = grid.find_last_where(row => row.contains("#")) == 12
-      expect grid[12].contains("#") and is_standing != "gjpqy".contains("{characters[i]}")
+      expect sits_on_baseline(characters[i], grid)
     }
-  }
+  })
 
   expect offered.size > 12_000
   for which in Trait.all {
@@ -103,39 +108,24 @@ test "every alphabet that can be offered keeps the rules, and every setting is i
   }
 }
 
-fn is_bold_italic(traits: Genome) -> Bool {
-  traits.label(:weight) == "bold" and traits.label(:slant) == "italic"
-}
-
-type Tally { count: Int = 0, checksum: u32 = 0 }
-
 test "all that are offered keep any two characters apart, and none of those is lost or redrawn" {
   set_time_limit(300s)
-  var bold_italic = Tally {}, others = Tally {}, illegible = 0
-  for traits in plain.variations(Locks {}) {
-    text = saved.text(Alphabet.grow(traits)) catch _ { continue }
-    if close_pairs(text).is_empty() {
-      edit tally = if is_bold_italic(traits) { bold_italic } else { others }
-      tally.count += 1
-      tally.checksum = crc.crc32(tally.checksum, text)
-    } else {
-      illegible += 1
-    }
-  }
+  var count = 0, checksum = u32(0)
+  for_each_offered(grown => {
+    text = saved.text(grown)
+    expect close_pairs(text) == []
+    count += 1
+    checksum = crc.crc32(checksum, text)
+  })
 
   // These should only change when the drawings or the rules are meant to.
-  expect others == Tally { count: 12_265, checksum: 0x8ec7afc1 }
-  expect bold_italic == Tally { count: 2_052, checksum: 0x620de026 }
-  expect illegible == 0
+  expect count == 14_317 and checksum == 0x4f3210f5
 }
 
 test "an alphabet counts as seen under exactly the genomes that draw its pixels" {
   set_time_limit(300s)
   var by_pixels = Map<List<Glyph>, List<Alphabet>>()
-  for traits in plain.variations(Locks {}) {
-    grown = Alphabet.grow(traits) catch _ { continue }
-    by_pixels.get_or_insert(grown.glyphs, []).push(grown)
-  }
+  for_each_offered(grown => { by_pixels.get_or_insert(grown.glyphs, []).push(grown) })
 
   expect by_pixels.size == 12_650
   var seen = Seen.new(), picks = 0
@@ -154,7 +144,8 @@ test "italic comes in light and bold, and bold italic in every setting of the ot
     .filter_map(traits => Alphabet.grow(traits).genome catch _ { none })
   expect Set.of(italic.map(traits => traits.label(:weight))) == Set.of(["light", "bold"])
 
-  bold_italic = italic.filter(traits => is_bold_italic(traits))
+  bold_italic = italic.filter(traits => traits.label(:weight) == "bold")
+  expect bold_italic.size == 2_052
   for which in Trait.all {
     if which is :weight | :slant { continue }
     expect Set.of(bold_italic.map(traits => traits.label(which))) == Set.of(which.labels)

@@ -137,10 +137,7 @@ test "a lock changes just that trait of the challenger" {
 test "the last free trait can't be locked, and still gives offers" {
   free = each(Trait.all)
   var breeder = after_picks_of_a(12)
-  for which in Trait.all {
-    if which != free { breeder.lock(which) }
-  }
-
+  breeder.lock_all_but([free])
   expect breeder.lock(free) fails NothingToVary {}
   for choice in [Choice.favorite, :challenger, :challenger, :favorite] {
     breeder.pick(choice)
@@ -153,10 +150,7 @@ test "a lock is refused if the only variation left has characters that are too c
   expect Alphabet.grow(black) fails :too_alike('b', 'h')
   var breeder = Breeder.new(1)
   breeder.adopt(black.changed(:bars, 1))
-  for which in Trait.all {
-    if which is not :bars | :reach { breeder.lock(which) }
-  }
-
+  breeder.lock_all_but([:bars, :reach])
   expect breeder.lock(:reach) fails NothingToVary {}
   breeder.pick(:favorite)
   expect breeder.changed_pixels() > 0
@@ -175,10 +169,7 @@ test "unlocking replaces a challenger that the locks had pushed beyond the limit
   expect Alphabet.grow(low.changed(:height, 1)) fails _
   var breeder = after_picks_of_a(12)
   breeder.adopt(low)
-  for which in Trait.all {
-    if which is not :height { breeder.lock(which) }
-  }
-
+  breeder.lock_all_but([:height])
   expect breeder.taste.limit() == 1 and breeder.gap() == 2
   breeder.unlock(:round)
   expect breeder.gap() == 1 and breeder.favorite.genome == low

@@ -41,6 +41,11 @@ pub fn with_ink(file: Str, char: Char, pixels: [(Int, Int)]) -> Text {
 // Whether row 12 or 13 of a grid has a blank with ink on both sides.
 pub fn has_gap(rows: [Text]) -> Bool { rows[11..13].any(row => row.trim_chars(".").contains(".")) }
 
+// Whether a grid has ink in row 13, and below that exactly if the character has a tail.
+pub fn sits_on_baseline(char: Char, rows: [Text]) -> Bool {
+  rows[12].contains("#") and rows[13..].join("").contains("#") == "gjpqy".contains("{char}")
+}
+
 // The plain file, with a second bowl in its g.
 pub fn two_bowl_file() -> Text { with_ink(plain_file(), 'g', [(14, 2), (15, 2)]) }
 

@@ -1,7 +1,8 @@
 import random
 import ./grids
 import ./helpers {
-  close_pairs, grid_in, o_as_c_file, plain_file, two_bowl_file, with_grid, with_ink,
+  close_pairs, grid_in, o_as_c_file, plain_file, sits_on_baseline, two_bowl_file, with_grid,
+  with_ink,
 }
 
 fn with_line(number: Int, text: Str) -> Text {
@@ -121,8 +122,7 @@ test "edited grids open exactly if they keep the rules, and then save and open u
 
     rows = grid_in(edited, to)
     is_legal = rows.all(row => row.ends_with("."))
-      and rows[12].contains("#")
-      and rows[13..].join("").contains("#") == "gjpqy".contains("{to}")
+      and sits_on_baseline(to, rows)
       and close_pairs(edited).is_empty()
     if not is_legal {
       expect parse(edited) fails _

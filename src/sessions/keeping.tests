@@ -4,7 +4,7 @@ import system { FakeDisk }
 import /src/alphabet { Alphabet }
 import /src/genome { Locks }
 import /src/grids
-import /src/helpers { close_pairs, grid_in, o_as_c_file, two_bowl_file }
+import /src/helpers { close_pairs, grid_in, o_as_c_file, sits_on_baseline, two_bowl_file }
 import /src/reader
 import /src/skeleton { characters }
 import /src/typeface
@@ -17,12 +17,7 @@ with Fs, Disk, FileInfo, FileControl = FakeDisk.new()
 fn expect_sound(font: Alphabet, kept: Map<Char, List<Text>>) {
   file = grids.text(font)
   expect close_pairs(file) == [] and reader.parse(file) == font
-  for char in characters {
-    rows = grid_of(font, char)
-    expect rows[12].contains("#")
-      and rows[13..].join("").contains("#") == "gjpqy".contains("{char}")
-  }
-
+  for char in characters { expect sits_on_baseline(char, grid_of(font, char)) }
   for char, rows in kept { expect font.kept.has(char) and grid_in(file, char) == rows }
 }
 
