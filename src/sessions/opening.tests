@@ -9,6 +9,24 @@ import ./reading { cell_at, row_under }
 
 with Fs, Disk, FileInfo, FileControl = FakeDisk.new()
 
+test "README.md's first session goes as it says" {
+  var player = Player.new(seed: 1)
+  _ = player.press("b")
+  expect player.favorite_settings().starts_with("tall oval bold ")
+  expect player.press("3").starts_with("Locked weight: bold.")
+  expect player.press("km").contains("\nkept: m\n")
+  expect player.press("b").contains("fine ●●●●●●● wild")
+  expect player.favorite_settings() == "low oval bold none narrow thin short leaning simple"
+  expect player.press("aa").contains("fine ●●●●●●○ wild")
+  expect player.press("s").starts_with("Saved A as alphabet-1.txt.")
+  _ = player.press("q")
+  expect player.session.has_quit()
+
+  var reopened = Player.open(saved_text())
+  expect reopened.press("").contains("\nkept: m\n")
+  expect reopened.state.breeder.favorite == player.state.breeder.favorite
+}
+
 test "an opened file is generation 1, with a limit of 3 notches that falls as usual" {
   var player = Player.open(plain_file().replace("\n", each("\n", "\r\n")))
   screen = player.press("")
