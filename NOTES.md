@@ -43,7 +43,7 @@ These are the ones that neither SPEC.md nor README.md gives.
 ### Going back
 - The history lasts for one session. Locks and `q` work in it, but `a`, `b`, `k`, `t`, `w` and `s` don't.
 - Going back is a new generation, unless both its settings and its pixels are A's. It restores the limit
-  either way.
+  either way, but Enter on the present generation leaves the limit and its progress alone.
 - The preview's title says if locks or kept characters adjust it, and names the locks if both do.
 - Esc leaves A and B on the page they were showing, and Enter leaves them on the page that a pick would.
 
@@ -51,7 +51,7 @@ These are the ones that neither SPEC.md nor README.md gives.
 - `t` asks on the top line, which starts empty and scrolls if it's too narrow. It takes a paste as typing,
   and Ctrl-H as Backspace. Any key that it has no use for is ignored, even Ctrl-Z.
 - Spaces at my text's ends are dropped, and a run of them counts as one. Setting a text, even a blank
-  one, turns to the first page, and never makes `q` ask.
+  one, turns to the first page and changes nothing else, so it never makes `q` ask.
 - The changed character takes the last cell of the first line that leaves it free. If none does, the last
   line's last word moves to the extra page, or its last letter if it's all one word.
 - A pick on an extra page returns to the page that it came from, and `h` there opens at what was moved.

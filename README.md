@@ -31,7 +31,8 @@ the seed out when you want a surprise.
    changes have become a notch finer.
 6. Press `s`, which says "Saved A as alphabet-1.txt.", and then `q` to quit.
 
-Now open that file. A is the alphabet that you saved, with its m still kept, and you can go on from there.
+Now open that file. A is the alphabet that you saved, with its m still kept, and you can go on
+from there.
 
     tmp/main --open alphabet-1.txt
 
@@ -98,7 +99,8 @@ pixels. That one is *newly mixed*, and `q` treats it as one that you picked with
 ### Your own text
 
 Press `t`, and type up to 40 lowercase letters, digits and spaces. Backspace removes the last. Your
-text replaces the sample in A, B and the previews, and an empty one brings the sample back. It isn't saved.
+text replaces the sample in A, B and the previews, and an empty one brings the sample back. It isn't
+saved.
 
 It wraps at the specimen's whole width, so eight letters fit in 80 columns. But if A and B draw a page
 of it alike, the changed character takes a free cell at the right, so that you can still see a
